@@ -1,0 +1,16 @@
+# Notes
+
+## Open questions
+- **How far does "unrelated branches" go?** Two cities of one country, both without a province, could
+  be called related. We take the strict reading, so each gets a placeholder of its own. A report can
+  still group them, but couldn't split a placeholder that they shared.
+- **Can a record name several members?** We assume that it names one. To file a record under two
+  categories, give it a member, such as a product, that has both as parents.
+
+## What must always hold
+1. Every record has exactly one member at each level, and each of those is inside the one above it.
+2. Every level adds up to the same grand total. No amount is lost or counted twice.
+3. I can get back exactly the ancestors that a record had: none is lost, and none is made up.
+4. A placeholder is never shared by unrelated branches.
+5. A hierarchy that's already regular comes back unchanged.
+6. Records that have the same ancestors are reported together, and not split over look-alike members.
