@@ -1,0 +1,164 @@
+// The hierarchy as the caller gave it, once it has been checked. From here on, a level or a member
+// is known by its position in the caller's list.
+
+// A member of the ragged hierarchy, such as a country or a product.
+pub data Member {
+  // Identifies the member, so no other may have it, even at another level.
+  key: Text,
+  level: Text,
+  // The keys of the members that it belongs to, which may be at any higher level.
+  parents: List<Text> = [],
+  // What labels call it, if that isn't its key. Names may repeat.
+  name: Text? = none,
+}
+
+// Why the input was refused.
+pub type Problem =
+  | duplicate_level(Text)
+  | duplicate_member(Text)
+  | unknown_level(member: Text, level: Text)
+  | unknown_parent(member: Text, parent: Text)
+  | parent_not_above(member: Text, parent: Text)
+
+Problem is Shown {
+  fn text(self) -> Text {
+    match self {
+      :duplicate_level(level) => "the level \"{level}\" is listed twice"
+      :duplicate_member(key) => "two members have the key \"{key}\""
+      :unknown_level(member, level) => "\"{member}\" is at the unknown level \"{level}\""
+      :unknown_parent(member, parent) => "\"{member}\" has the unknown parent \"{parent}\""
+      :parent_not_above(member, parent) =>
+        "\"{member}\" has the parent \"{parent}\", which isn't at a higher level"
+    }
+  }
+}
+
+// A Member whose level and parents have been looked up.
+pub data Entry { key: Text, name: Text, level: Size, parents: List<Size> }
+
+pub type Hierarchy {
+  pub readonly levels: List<Text>,
+  pub readonly members: List<Entry>,
+  positions: Map<Text, Size>,
+}
+  claim every member in @members { member.level < @levels.size }
+  // Every link leads upward, so there are no cycles.
+  claim every member in @members {
+    every parent in member.parents {
+      parent < @members.size and @members[parent].level < member.level
+    }
+  }
+  claim every key, at in @positions { at < @members.size and @members[at].key == key }
+  claim every at, member in @members { @positions.get(member.key) == at }
+
+pub fn Hierarchy.new(levels: [Str], members: [Member]) -> Hierarchy fails Problem {
+  claim succeeds == is_well_formed(levels, members)
+  claim if succeeds { result.describes(levels, members) }
+
+  level_names: List<Text> = levels.map(level => copy level)
+  level_positions = positions_of(level_names) catch e { fail :duplicate_level(e.name) }
+  positions = positions_of(members.map(member => member.key)) catch e {
+    fail :duplicate_member(e.name)
+  }
+
+  member_levels = members.map(member => {
+    level_positions.get(member.level) else fail Problem.unknown_level(member.key, member.level)
+  })
+
+  var entries = List<Entry>()
+  for at, member in members {
+    level = member_levels[at]
+    parents = find_parents(member, level, positions, member_levels)
+    entries.push(Entry { key: member.key, name: member.name else member.key, level, parents })
+  }
+
+  Hierarchy { levels: level_names, members: entries, positions }
+}
+
+// Returns the position of the member that has this key.
+pub fn Hierarchy.find(self, key: Str) -> Size? { @positions.get(key) }
+
+data Repeated { name: Text }
+
+fn positions_of(names: [Text]) -> Map<Text, Size> fails Repeated {
+  claim succeeds == every j in 0..names.size {
+    every i in 0..j { names[i] != names[j] }
+  }
+
+  claim if succeeds {
+    every name, at in result { at < names.size and names[at] == name }
+  }
+
+  claim if succeeds {
+    every at, name in names { result.get(name) == at }
+  }
+
+  var positions = Map<Text, Size>()
+  for at, name in names {
+    if positions.put(name, at) is not none { fail Repeated { name } }
+  }
+
+  positions
+}
+
+fn find_parents(
+  member: Member,
+  level: Size,
+  positions: Map<Text, Size>,
+  member_levels: [Size],
+) -> List<Size> fails Problem {
+  proved require every _, at in positions { at < member_levels.size }
+  claim succeeds == every key in member.parents {
+    positions.get(key) is some(parent) and member_levels[parent] < level
+  }
+
+  claim if succeeds {
+    result.size == member.parents.size
+      and every i, parent in result { positions.get(member.parents[i]) == parent }
+  }
+
+  member.parents.map(key => {
+    parent = positions.get(key) else fail Problem.unknown_parent(member.key, key)
+
+    // Such a link has no place in a path that has one member at each level.
+    if member_levels[parent] >= level { fail Problem.parent_not_above(member.key, key) }
+    parent
+  })
+}
+
+// No level or key is repeated, every member is at a listed level, and its parents are higher up.
+pub spec fn is_well_formed(levels: [Str], members: [Member]) -> Bool {
+  (every j in 0..levels.size {
+    every i in 0..j { levels[i] != levels[j] }
+  })
+    and (every j in 0..members.size {
+      every i in 0..j { members[i].key != members[j].key }
+    })
+    and (every member in members { levels.has(member.level) })
+    and every member in members {
+      every key in member.parents {
+        any parent in members {
+          parent.key == key and is_above(levels, parent.level, member.level)
+        }
+      }
+    }
+}
+
+spec fn is_above(levels: [Str], upper: Str, lower: Str) -> Bool {
+  any j in 0..levels.size {
+    levels[j] == lower and any i in 0..j { levels[i] == upper }
+  }
+}
+
+// This has the same levels, members and links as the input, in the same order.
+pub spec fn Hierarchy.describes(self, levels: [Str], members: [Member]) -> Bool {
+  @levels.size == levels.size
+    and (every at, level in levels { @levels[at] == level })
+    and @members.size == members.size
+    and every at, entry in @members {
+      entry.key == members[at].key
+        and levels[entry.level] == members[at].level
+        and entry.parents.size == members[at].parents.size
+        and every i, parent in entry.parents { @members[parent].key == members[at].parents[i] }
+    }
+}
