@@ -1,11 +1,7 @@
-const levels: [Str] = ["Country", "Province", "City"]
-
-fn member(key: Str, level: Str, parents: [Str] = []) -> Member {
-  Member { key, level, parents: parents.map(parent => copy parent) }
-}
+import ./helpers { member, places }
 
 test "members may come before their parents, and share a name" {
-  hierarchy = Hierarchy(levels, [
+  hierarchy = Hierarchy(places, [
     Member { key: "SG-01", level: "City", parents: ["SG"], name: "Singapore" },
     Member { key: "SG", level: "Country", name: "Singapore" },
   ])
@@ -20,25 +16,25 @@ test "members may come before their parents, and share a name" {
 
 test "a repeated level or key is refused" {
   expect Hierarchy(["Country", "City", "Country"], []) fails :duplicate_level("Country")
-  expect Hierarchy(levels, [
+  expect Hierarchy(places, [
     member("Monaco", "Country"),
     member("Monaco", "City"),
   ]) fails :duplicate_member("Monaco")
 }
 
 test "an unknown level or parent is refused" {
-  expect Hierarchy(levels, [member("Kent", "County")]) fails :unknown_level("Kent", "County")
+  expect Hierarchy(places, [member("Kent", "County")]) fails :unknown_level("Kent", "County")
   expect Hierarchy([], [member("Peru", "Country")]) fails :unknown_level("Peru", "Country")
-  expect Hierarchy(levels, [member("Lima", "City", ["Peru"])]) fails :unknown_parent("Lima", "Peru")
+  expect Hierarchy(places, [member("Lima", "City", ["Peru"])]) fails :unknown_parent("Lima", "Peru")
 }
 
 test "a parent has to be at a higher level, which rules out cycles" {
-  expect Hierarchy(levels, [member("a", "City", ["a"])]) fails :parent_not_above("a", "a")
-  expect Hierarchy(levels, [
+  expect Hierarchy(places, [member("a", "City", ["a"])]) fails :parent_not_above("a", "a")
+  expect Hierarchy(places, [
     member("a", "City", ["b"]),
     member("b", "City"),
   ]) fails :parent_not_above("a", "b")
-  expect Hierarchy(levels, [
+  expect Hierarchy(places, [
     member("a", "City", ["b"]),
     member("b", "Country", ["a"]),
   ]) fails :parent_not_above("b", "a")

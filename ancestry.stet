@@ -1,0 +1,106 @@
+// Works out what each member belongs to, directly or not. A member's *lineage* is the member and
+// all of its ancestors.
+
+import ./hierarchy { Hierarchy }
+
+// Following links upward from `member` can lead to `other`. A member belongs to itself.
+pub spec fn belongs_to(hierarchy: Hierarchy, member: Int, other: Int) -> Bool {
+  require 0 <= member < hierarchy.members.size
+  decreases hierarchy.members[member].level
+  claim if result and other != member {
+    0 <= other < hierarchy.members.size
+      and hierarchy.members[other].level < hierarchy.members[member].level
+  }
+
+  member == other
+    or any parent in hierarchy.members[member].parents { belongs_to(hierarchy, parent, other) }
+}
+
+pub type Ancestry { pub readonly hierarchy: Hierarchy, lineages: List<List<Size>> }
+  claim @lineages.size == @hierarchy.members.size
+  claim every member, lineage in @lineages { is_lineage(@hierarchy, member, lineage) }
+
+spec fn is_lineage(hierarchy: Hierarchy, member: Int, lineage: [Size]) -> Bool {
+  0 <= member < hierarchy.members.size
+    and is_ascending(lineage)
+    and every other: Size { lineage.has(other) == belongs_to(hierarchy, member, other) }
+}
+
+pub spec fn is_ascending(members: [Size]) -> Bool {
+  every j in 0..members.size {
+    every i in 0..j { members[i] < members[j] }
+  }
+}
+
+pub fn Ancestry.new(take hierarchy: Hierarchy) -> Ancestry {
+  claim identical(result.hierarchy, old hierarchy)
+
+  var lineages = List.filled(hierarchy.members.size, List<Size>())
+
+  // Going down a level at a time means that a member's parents are always done before it.
+  for level in 0..hierarchy.levels.size {
+    invariant lineages.size == hierarchy.members.size
+    invariant every done, entry in hierarchy.members {
+      if entry.level < level { is_lineage(hierarchy, done, lineages[done]) }
+    }
+
+    for at, member in hierarchy.members {
+      invariant lineages.size == hierarchy.members.size
+      invariant every done, entry in hierarchy.members {
+        if entry.level < level or (entry.level == level and done < at) {
+          is_lineage(hierarchy, done, lineages[done])
+        }
+      }
+
+      if member.level == level { lineages[at] = merge_lineages(at, member.parents, lineages) }
+    }
+  }
+
+  Ancestry { hierarchy, lineages }
+}
+
+fn merge_lineages(member: Size, parents: [Size], lineages: [List<Size>]) -> List<Size> {
+  proved require every parent in parents { parent < lineages.size }
+  claim is_ascending(result)
+  claim every other: Size {
+    result.has(other) == (other == member or any parent in parents { lineages[parent].has(other) })
+  }
+
+  var merged: List<Size> = [member]
+  for at, parent in parents {
+    invariant every other: Size {
+      merged.has(other) == (other == member or any i in 0..at { lineages[parents[i]].has(other) })
+    }
+
+    merged.extend(lineages[parent])
+  }
+
+  merged.sort()
+  merged.dedup()
+  merged
+}
+
+// Returns the part of a member's lineage that's at `level` or above it. The list is in ascending
+// order, so two lists with the same members are equal.
+pub fn Ancestry.down_to(self, member: Size, level: Size) -> List<Size> {
+  proved require member < @hierarchy.members.size
+  claim is_ascending(result)
+  claim every other: Size {
+    result.has(other)
+      == (belongs_to(@hierarchy, member, other) and @hierarchy.members[other].level <= level)
+  }
+
+  @lineages[member].filter(other => @hierarchy.members[other].level <= level)
+}
+
+// Returns the part of a member's lineage that's at `level`.
+pub fn Ancestry.at_level(self, member: Size, level: Size) -> List<Size> {
+  proved require member < @hierarchy.members.size
+  claim is_ascending(result)
+  claim every other: Size {
+    result.has(other)
+      == (belongs_to(@hierarchy, member, other) and @hierarchy.members[other].level == level)
+  }
+
+  @lineages[member].filter(other => @hierarchy.members[other].level == level)
+}
