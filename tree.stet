@@ -6,20 +6,45 @@
 
 import ./ancestry { Ancestry }
 
-pub type Kind = original | combined | gap
+// A gap is a placeholder above a member, and a filler is one below it.
+pub type Kind = original | combined | gap | filler
 
 // The node stands for the part of the member `source`'s lineage that's at `level` or above it.
 pub data Node { kind: Kind, level: Size, parent: Size?, source: Size }
 
-// The original members are the first nodes, in the order that they were given.
-pub type Tree { pub readonly ancestry: Ancestry, pub readonly nodes: List<Node> }
+pub type Tree {
+  pub readonly ancestry: Ancestry,
+  // The original members come first, in the order that they were given.
+  pub readonly nodes: List<Node>,
+  // Each record's node at the lowest level.
+  pub readonly leaves: List<Size>,
+}
 
-pub fn Tree.new(take ancestry: Ancestry) -> Tree {
+// `records` has the member that each record is against.
+pub fn Tree.new(take ancestry: Ancestry, records: [Size]) -> Tree {
+  member_count = ancestry.hierarchy.members.size
   var draft = Draft(ancestry)
-  for member in 0..draft.ancestry.hierarchy.members.size { draft.link(member) }
+  for member in 0..member_count { draft.link(member) }
 
-  Draft { ancestry: kept, nodes, .. } = take draft
-  Tree { ancestry: kept, nodes }
+  var leaf_of = List<Size>()
+  for member, is_end in find_ends(draft.nodes, records)[..member_count] {
+    leaf_of.push(if is_end { draft.extend_down(member) } else { member })
+  }
+
+  leaves = records.map(member => leaf_of[member])
+  Tree { ancestry: take draft.ancestry, nodes: take draft.nodes, leaves }
+}
+
+// Says for each node whether a path ends there, because it has no children or it has a record. This
+// has to follow the linking, which can move all of a member's children to combined members.
+fn find_ends(nodes: [Node], records: [Size]) -> List<Bool> {
+  var is_end = List.filled(nodes.size, true)
+  for node in nodes {
+    if node.parent is some(parent) { is_end[parent] = false }
+  }
+
+  for member in records { is_end[member] = true }
+  is_end
 }
 
 // A tree in which some of the original members may not have been given their parent yet.
@@ -75,4 +100,15 @@ fn Draft.add_above(edit self, member: Size, level: Size, parent: Size?) -> Size 
   }
 
   added
+}
+
+// Continues a member down to the lowest level, and returns the node that it ends at.
+fn Draft.extend_down(edit self, member: Size) -> Size {
+  var last = member
+  for level in @nodes[member].level + 1..@ancestry.hierarchy.levels.size {
+    @nodes.push(Node { kind: :filler, level, parent: last, source: member })
+    last = @nodes.size - 1
+  }
+
+  last
 }

@@ -1,7 +1,9 @@
 import ./helpers { member, places }
 import ./hierarchy { Hierarchy, Member }
 
-fn tree_of(members: [Member]) -> Tree { Tree(Ancestry(Hierarchy(places, members))) }
+fn tree_of(members: [Member], records: [Size] = []) -> Tree {
+  Tree(Ancestry(Hierarchy(places, members)), records)
+}
 
 // Spells out the way from the top to a node. A new node is shown by its kind and its number.
 fn Tree.route(self, id: Size) -> Text {
@@ -79,4 +81,30 @@ test "a city's second country isn't passed on to its province" {
 
   expect tree.route(3) == "combined 5 > combined 6 > Büsingen"
   expect tree.route(4) == "Germany > Baden > Freiburg"
+}
+
+test "a branch that ends early is continued to the lowest level, even with no record" {
+  tree = tree_of([member("Monaco", "Country")])
+  expect tree.route(2) == "Monaco > filler 1 > filler 2" and tree.nodes.size == 3
+}
+
+test "records against a whole country are kept apart from its cities" {
+  tree = tree_of([member("Germany", "Country"), member("Berlin", "City", ["Germany"])], [0, 1, 0])
+  expect tree.leaves.map(leaf => tree.route(leaf)) == [
+    "Germany > filler 3 > filler 4",
+    "Germany > gap 2 > Berlin",
+    "Germany > filler 3 > filler 4",
+  ]
+}
+
+test "a member whose children all moved to a combined member is continued too" {
+  tree = tree_of([
+    member("Australia", "Country"),
+    member("NSW", "Province", ["Australia"]),
+    member("Victoria", "Province", ["Australia"]),
+    member("Albury", "City", ["NSW", "Victoria"]),
+  ])
+
+  expect tree.route(5) == "Australia > NSW > filler 5"
+  expect tree.route(6) == "Australia > Victoria > filler 6"
 }
