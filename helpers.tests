@@ -1,7 +1,7 @@
 import ./hierarchy { Member }
 
-pub const places: [Str] = ["Country", "Province", "City"]
+pub const places: [Text] = ["Country", "Province", "City"]
 
-pub fn member(key: Str, level: Str, parents: [Str] = []) -> Member {
-  Member { key, level, parents: parents.map(parent => copy parent) }
+pub fn member(key: Str, level: Str, parents: [Text] = []) -> Member {
+  Member { key, level, parents }
 }

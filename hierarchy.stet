@@ -19,6 +19,7 @@ pub type Problem =
   | unknown_level(member: Text, level: Text)
   | unknown_parent(member: Text, parent: Text)
   | parent_not_above(member: Text, parent: Text)
+  | unknown_member(record: Size, member: Text)
 
 Problem is Shown {
   fn text(self) -> Text {
@@ -29,6 +30,8 @@ Problem is Shown {
       :unknown_parent(member, parent) => "\"{member}\" has the unknown parent \"{parent}\""
       :parent_not_above(member, parent) =>
         "\"{member}\" has the parent \"{parent}\", which isn't at a higher level"
+      :unknown_member(record, member) =>
+        "record {record} is against the unknown member \"{member}\""
     }
   }
 }
@@ -51,12 +54,11 @@ pub type Hierarchy {
   claim every key, at in @positions { at < @members.size and @members[at].key == key }
   claim every at, member in @members { @positions.get(member.key) == at }
 
-pub fn Hierarchy.new(levels: [Str], members: [Member]) -> Hierarchy fails Problem {
+pub fn Hierarchy.new(levels: [Text], members: [Member]) -> Hierarchy fails Problem {
   claim succeeds == is_well_formed(levels, members)
   claim if succeeds { result.describes(levels, members) }
 
-  level_names: List<Text> = levels.map(level => copy level)
-  level_positions = positions_of(level_names) catch e { fail :duplicate_level(e.name) }
+  level_positions = positions_of(levels) catch e { fail :duplicate_level(e.name) }
   positions = positions_of(members.map(member => member.key)) catch e {
     fail :duplicate_member(e.name)
   }
@@ -72,7 +74,7 @@ pub fn Hierarchy.new(levels: [Str], members: [Member]) -> Hierarchy fails Proble
     entries.push(Entry { key: member.key, name: member.name else member.key, level, parents })
   }
 
-  Hierarchy { levels: level_names, members: entries, positions }
+  Hierarchy { levels, members: entries, positions }
 }
 
 // Returns the position of the member that has this key.
@@ -127,7 +129,7 @@ fn find_parents(
 }
 
 // No level or key is repeated, every member is at a listed level, and its parents are higher up.
-pub spec fn is_well_formed(levels: [Str], members: [Member]) -> Bool {
+pub spec fn is_well_formed(levels: [Text], members: [Member]) -> Bool {
   (every j in 0..levels.size {
     every i in 0..j { levels[i] != levels[j] }
   })
@@ -144,14 +146,14 @@ pub spec fn is_well_formed(levels: [Str], members: [Member]) -> Bool {
     }
 }
 
-spec fn is_above(levels: [Str], upper: Str, lower: Str) -> Bool {
+spec fn is_above(levels: [Text], upper: Str, lower: Str) -> Bool {
   any j in 0..levels.size {
     levels[j] == lower and any i in 0..j { levels[i] == upper }
   }
 }
 
 // This has the same levels, members and links as the input, in the same order.
-pub spec fn Hierarchy.describes(self, levels: [Str], members: [Member]) -> Bool {
+pub spec fn Hierarchy.describes(self, levels: [Text], members: [Member]) -> Bool {
   @levels.size == levels.size
     and (every at, level in levels { @levels[at] == level })
     and @members.size == members.size

@@ -47,4 +47,5 @@ test "a problem's message names what's wrong" {
   expect "{Problem.unknown_parent("a", "b")}" == `"a" has the unknown parent "b"`
   expect "{Problem.parent_not_above("a", "b")}"
     == `"a" has the parent "b", which isn't at a higher level`
+  expect "{Problem.unknown_member(7, "a")}" == `record 7 is against the unknown member "a"`
 }

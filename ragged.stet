@@ -1,9 +1,76 @@
 // Reshapes a category hierarchy with skipped levels, early endings and multiple parents into
-// regular levels whose totals add up.
+// regular levels whose totals add up. Start with `even_out`.
 
 pub module
 
-import ./hierarchy
+import ./ancestry { Ancestry }
+import ./hierarchy { Hierarchy }
+import ./tree { Tree }
 
 pub type Member = hierarchy.Member
 pub type Problem = hierarchy.Problem
+
+// Identifies a member of one Dimension. An original member's index is its position in the input,
+// and the new members follow those.
+pub data Id { index: Size }
+
+// A regular hierarchy, with each record's place in it. Levels are numbered from 0 at the top, and
+// records by their position in the input.
+pub type Dimension { tree: Tree }
+
+// Makes a hierarchy regular. `levels` has the levels' names from the top down, `members` may be in
+// any order, and `records` has the key of the member that each record is against, at any level.
+pub fn even_out(levels: [Text], members: [Member], records: [Text]) -> Dimension fails Problem {
+  checked = Hierarchy(levels, members)
+  var recorded = List<Size>()
+  for record, key in records {
+    recorded.push(checked.find(key) else fail :unknown_member(record, key))
+  }
+
+  Dimension { tree: Tree(Ancestry(checked), recorded) }
+}
+
+// Returns the levels' names, from the top down.
+pub fn Dimension.levels(self) -> [Text] { @tree.ancestry.hierarchy.levels }
+
+// Counts the members, both original and new.
+pub fn Dimension.member_count(self) -> Size { @tree.nodes.size }
+
+pub fn Dimension.record_count(self) -> Size { @tree.leaves.size }
+
+// Returns a record's member at each level, from the top down.
+pub fn Dimension.path(self, record: Size) -> List<Id> {
+  require record < @record_count()
+
+  @tree.path_to(@tree.leaves[record]).map(index => Id { index })
+}
+
+// Returns the original member that has this key.
+pub fn Dimension.find(self, key: Str) -> Id? {
+  Id { index: try @tree.ancestry.hierarchy.find(key) }
+}
+
+// Returns a level's original members in the order that they were given, and then its new ones.
+pub fn Dimension.members_at(self, level: Size) -> List<Id> {
+  require level < @levels().size
+
+  var members = List<Id>()
+  for index, node in @tree.nodes {
+    if node.level == level { members.push(Id { index }) }
+  }
+
+  members
+}
+
+pub fn Dimension.level(self, id: Id) -> Size {
+  require id.index < @member_count()
+
+  @tree.nodes[id.index].level
+}
+
+// Returns a member's one parent, or none if it's at the top level.
+pub fn Dimension.parent(self, id: Id) -> Id? {
+  require id.index < @member_count()
+
+  Id { index: try @tree.nodes[id.index].parent }
+}

@@ -35,6 +35,16 @@ pub fn Tree.new(take ancestry: Ancestry, records: [Size]) -> Tree {
   Tree { ancestry: take draft.ancestry, nodes: take draft.nodes, leaves }
 }
 
+// Returns the nodes on the way from the top to `last`.
+pub fn Tree.path_to(self, last: Size) -> List<Size> {
+  var path = List.filled(@nodes[last].level + 1, last)
+  for level in reverse 1..path.size {
+    path[level - 1] = @nodes[path[level]].parent else panic("only the top level has no parents")
+  }
+
+  path
+}
+
 // Says for each node whether a path ends there, because it has no children or it has a record. This
 // has to follow the linking, which can move all of a member's children to combined members.
 fn find_ends(nodes: [Node], records: [Size]) -> List<Bool> {
