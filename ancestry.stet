@@ -104,3 +104,14 @@ pub fn Ancestry.at_level(self, member: Size, level: Size) -> List<Size> {
 
   @lineages[member].filter(other => @hierarchy.members[other].level == level)
 }
+
+// Returns the shortest list that implies all of `down_to(member, level)`, by leaving out each
+// member that's a parent of another.
+pub fn Ancestry.most_specific(self, member: Size, level: Size) -> List<Size> {
+  proved require member < @hierarchy.members.size
+
+  lineage = @down_to(member, level)
+  var implied = Set<Size>()
+  for other in lineage { implied.extend(@hierarchy.members[other].parents) }
+  lineage.filter(other => not implied.has(other))
+}

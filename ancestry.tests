@@ -24,3 +24,9 @@ test "a lineage can be cut at a level" {
   expect istanbul().at_level(0, 0) == [3, 4]
   expect istanbul().at_level(5, 1) == []
 }
+
+test "the most specific members leave out their own ancestors" {
+  expect istanbul().most_specific(0, 2) == [0]
+  expect istanbul().most_specific(0, 1) == [1, 2]
+  expect istanbul().most_specific(0, 0) == [3, 4]
+}

@@ -14,6 +14,17 @@ pub type Problem = hierarchy.Problem
 // and the new members follow those.
 pub data Id { index: Size }
 
+// Explains a member by the keys of the original members that it was made from.
+pub type Origin =
+  | original(Text)
+  // Holds what belongs to all of these at once. One may be at a higher level, as for a city that's
+  // in a province and also directly in some other country.
+  | combined(List<Text>)
+  // A placeholder for a level that this member skips. Several keys mean a combined member.
+  | gap_above(List<Text>)
+  // A placeholder that continues this member downward, because it has records or has no children.
+  | filler_below(Text)
+
 // A regular hierarchy, with each record's place in it. Levels are numbered from 0 at the top, and
 // records by their position in the input.
 pub type Dimension { tree: Tree }
@@ -74,3 +85,49 @@ pub fn Dimension.parent(self, id: Id) -> Id? {
 
   Id { index: try @tree.nodes[id.index].parent }
 }
+
+pub fn Dimension.is_placeholder(self, id: Id) -> Bool {
+  require id.index < @member_count()
+
+  @tree.nodes[id.index].kind is :gap | :filler
+}
+
+pub fn Dimension.origin(self, id: Id) -> Origin {
+  require id.index < @member_count()
+
+  node = @tree.nodes[id.index]
+  match node.kind {
+    :original => :original(@entry(node.source).key)
+    :combined => :combined(@keys(@tree.parts(id.index)))
+    :gap => :gap_above(@keys(@tree.parts(id.index)))
+    :filler => :filler_below(@entry(node.source).key)
+  }
+}
+
+// Returns the keys of the original members that this one stands for at its own level, in the order
+// that they were given. A placeholder has none.
+pub fn Dimension.stands_for(self, id: Id) -> List<Text> {
+  require id.index < @member_count()
+
+  node = @tree.nodes[id.index]
+  @keys(@tree.ancestry.at_level(node.source, node.level))
+}
+
+// Returns a name for people to read. Two members can have the same label, so group them by Id.
+pub fn Dimension.label(self, id: Id) -> Text {
+  require id.index < @member_count()
+
+  node = @tree.nodes[id.index]
+  names = @tree.parts(id.index).map(part => @entry(part).name).join(" + ")
+  match node.kind {
+    :original | :combined => names
+    :gap => "(no {@levels()[node.level]}: {names})"
+    :filler => "(unspecified {@levels()[node.level]}: {names})"
+  }
+}
+
+fn Dimension.entry(self, member: Size) -> read hierarchy.Entry {
+  @tree.ancestry.hierarchy.members[member]
+}
+
+fn Dimension.keys(self, members: [Size]) -> List<Text> { members.map(member => @entry(member).key) }

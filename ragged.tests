@@ -39,3 +39,69 @@ test "a hierarchy may be empty, or have just one level" {
   expect even_out(places, [], []).members_at(each(0..3)) == []
   expect even_out(["Country"], [member("Peru", "Country")], ["Peru"]).path(0) == ids([0])
 }
+
+fn Dimension.labels(self, record: Size) -> List<Text> { @path(record).map(id => @label(id)) }
+fn Dimension.origins(self, record: Size) -> List<Origin> { @path(record).map(id => @origin(id)) }
+
+fn Dimension.ancestors(self, record: Size) -> List<List<Text>> {
+  @path(record).map(id => @stands_for(id))
+}
+
+test "placeholders are marked, and say which member they're for" {
+  members = [
+    Member { key: "DE", level: "Country", name: "Germany" },
+    Member { key: "BER", level: "City", parents: ["DE"], name: "Berlin" },
+  ]
+
+  dimension = even_out(places, members, ["BER", "DE"])
+  expect dimension.path(0).map(id => dimension.is_placeholder(id)) == [false, true, false]
+  expect dimension.origins(0) == [:original("DE"), :gap_above(["BER"]), :original("BER")]
+  expect dimension.labels(0) == ["Germany", "(no Province: Berlin)", "Berlin"]
+  expect dimension.ancestors(0) == [["DE"], [], ["BER"]]
+
+  expect dimension.path(1).map(id => dimension.is_placeholder(id)) == [false, true, true]
+  expect dimension.origins(1) == [:original("DE"), :filler_below("DE"), :filler_below("DE")]
+  expect dimension.labels(1)
+    == ["Germany", "(unspecified Province: Germany)", "(unspecified City: Germany)"]
+  expect dimension.ancestors(1) == [["DE"], [], []]
+}
+
+test "a combined member is explained by its parts, and so is a gap above it" {
+  members = [
+    member("North", "Province"),
+    member("South", "Province"),
+    member("Midway", "City", ["South", "North"]),
+  ]
+
+  dimension = even_out(places, members, ["Midway"])
+  expect dimension.origins(0)
+    == [:gap_above(["North", "South"]), :combined(["North", "South"]), :original("Midway")]
+  expect dimension.labels(0) == ["(no Country: North + South)", "North + South", "Midway"]
+  expect dimension.ancestors(0) == [[], ["North", "South"], ["Midway"]]
+}
+
+test "parents at different levels can be told apart again" {
+  members = [
+    member("Baden", "Province", ["Germany"]),
+    member("Germany", "Country"),
+    member("Switzerland", "Country"),
+    member("Büsingen", "City", ["Baden", "Switzerland"]),
+  ]
+
+  dimension = even_out(places, members, ["Büsingen"])
+  expect dimension.labels(0) == ["Germany + Switzerland", "Baden + Switzerland", "Büsingen"]
+  expect dimension.ancestors(0) == [["Germany", "Switzerland"], ["Baden"], ["Büsingen"]]
+}
+
+test "an original member isn't confused with a new one that has the same label" {
+  members = [
+    member("A", "Country"),
+    member("B", "Country"),
+    member("A + B", "Country"),
+    member("shared", "Province", ["A", "B"]),
+  ]
+
+  dimension = even_out(places, members, ["shared", "A + B"])
+  expect dimension.labels(0)[0] == dimension.labels(1)[0]
+  expect dimension.path(0)[0] != dimension.path(1)[0]
+}

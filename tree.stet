@@ -45,6 +45,18 @@ pub fn Tree.path_to(self, last: Size) -> List<Size> {
   path
 }
 
+// Returns the original members that explain a node. For a gap, they're those of the first node
+// below it that isn't one.
+pub fn Tree.parts(self, id: Size) -> List<Size> {
+  node = @nodes[id]
+  var level = node.level
+  if node.kind is :gap {
+    while @ancestry.at_level(node.source, level).is_empty() { level += 1 }
+  }
+
+  @ancestry.most_specific(node.source, level)
+}
+
 // Says for each node whether a path ends there, because it has no children or it has a record. This
 // has to follow the linking, which can move all of a member's children to combined members.
 fn find_ends(nodes: [Node], records: [Size]) -> List<Bool> {
