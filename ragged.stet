@@ -56,6 +56,24 @@ pub fn Dimension.path(self, record: Size) -> List<Id> {
   @tree.path_to(@tree.leaves[record]).map(index => Id { index })
 }
 
+// Returns a record's member at one level.
+pub fn Dimension.member_of(self, record: Size, level: Size) -> Id {
+  require record < @record_count(), level < @levels().size
+
+  Id { index: @tree.climb(@tree.leaves[record], level) }
+}
+
+// Adds up the records' amounts for each member of a level, in the order of `members_at`. A member
+// with no records has 0. The totals are wider than the amounts so that they can't overflow.
+pub fn Dimension.totals(self, level: Size, amounts: [Int]) -> Map<Id, i128> {
+  require level < @levels().size, amounts.size == @record_count()
+
+  var totals = Map<Id, i128>()
+  for id in @members_at(level) { totals[id] = 0 }
+  for record, amount in amounts { totals.get_or_insert(@member_of(record, level), 0) += amount }
+  totals
+}
+
 // Returns the original member that has this key.
 pub fn Dimension.find(self, key: Str) -> Id? {
   Id { index: try @tree.ancestry.hierarchy.find(key) }

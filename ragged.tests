@@ -105,3 +105,33 @@ test "an original member isn't confused with a new one that has the same label" 
   expect dimension.labels(0)[0] == dimension.labels(1)[0]
   expect dimension.path(0)[0] != dimension.path(1)[0]
 }
+
+fn Dimension.report(self, level: Size, amounts: [Int]) -> List<Text> {
+  @totals(level, amounts).map((id, total) => "{@label(id)} = {total}")
+}
+
+test "a product in two categories is counted once" {
+  members = [
+    member("Books", "Category"),
+    member("Toys", "Category"),
+    member("Atlas", "Product", ["Books"]),
+    member("Pop-up book", "Product", ["Books", "Toys"]),
+  ]
+
+  records: List<Text> = ["Atlas", "Pop-up book", "Books", "Atlas"]
+  dimension = even_out(["Category", "Product"], members, records)
+  amounts = [30, 12, 5, -10]
+  expect dimension.report(0, amounts) == ["Books = 25", "Toys = 0", "Books + Toys = 12"]
+  expect dimension.report(1, amounts) == [
+    "Atlas = 20",
+    "Pop-up book = 12",
+    "(unspecified Product: Books) = 5",
+    "(unspecified Product: Toys) = 0",
+  ]
+}
+
+test "totals don't overflow" {
+  amount = each(Int.max_value(), Int.min_value())
+  dimension = even_out(["Country"], [member("Peru", "Country")], ["Peru", "Peru", "Peru"])
+  expect dimension.totals(0, [amount; 3]).values() == [i128(amount) * 3]
+}

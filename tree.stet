@@ -45,6 +45,16 @@ pub fn Tree.path_to(self, last: Size) -> List<Size> {
   path
 }
 
+// Returns the node at `level` on the way from the top to `last`.
+pub fn Tree.climb(self, last: Size, level: Size) -> Size {
+  var node = last
+  while @nodes[node].level > level {
+    node = @nodes[node].parent else panic("only the top level has no parents")
+  }
+
+  node
+}
+
 // Returns the original members that explain a node. For a gap, they're those of the first node
 // below it that isn't one.
 pub fn Tree.parts(self, id: Size) -> List<Size> {
