@@ -1,0 +1,180 @@
+// Checks the rules in NOTES.md on many hierarchies, as a user of the package would see them. The
+// model works on the input's keys, and calls nothing of the package's.
+
+import ragged { Dimension, Id, Member, even_out }
+import random
+
+data Input { levels: List<Text>, members: List<Member>, records: List<Text> }
+
+fn Input.member(self, key: Str) -> read Member {
+  @members.first_where(member => member.key == key) else panic("no member {key}")
+}
+
+fn Input.level(self, key: Str) -> Int { @levels.find(@member(key).level) else panic("no level") }
+
+fn Input.is_under(self, key: Str, other: Str) -> Bool {
+  key == other or @member(key).parents.any(parent => @is_under(parent, other))
+}
+
+// Returns the members from level `top` to level `bottom` that `key` is under, in the input's order.
+fn Input.ancestors(self, key: Str, top: Int, bottom: Int) -> List<Text> {
+  @members
+    .map(member => member.key)
+    .filter(other => top <= @level(other) <= bottom and @is_under(key, other))
+}
+
+// Two records should share a member at `level` exactly when this is the same for both. Where they
+// have no ancestor there, it's the next thing down that decides.
+fn Input.identity(self, key: Str, level: Int) -> (Int, List<Text>) {
+  for deciding in level..@levels.size {
+    if not @ancestors(key, deciding, deciding).is_empty() {
+      return (deciding, @ancestors(key, 0, deciding))
+    }
+  }
+
+  (@levels.size, [key])
+}
+
+fn check_paths(input: Input, dimension: Dimension) {
+  expect dimension.record_count() == input.records.size
+  for record, key in input.records {
+    path = dimension.path(record)
+    expect path.size == input.levels.size
+    expect path[input.level(key)] == dimension.find(key)
+    for level, id in path {
+      ancestors = input.ancestors(key, level, level)
+      expect dimension.level(id) == level and dimension.member_of(record, level) == id
+      expect dimension.parent(id) == if level == 0 { none } else { path[level - 1] }
+      expect dimension.stands_for(id) == ancestors
+      expect dimension.is_placeholder(id) == ancestors.is_empty()
+      check_origin(input, dimension, id, key)
+    }
+  }
+}
+
+// The origin of `id`, which is on the path of a record against `key`, tells that record's story.
+fn check_origin(input: Input, dimension: Dimension, id: Id, key: Str) {
+  level = dimension.level(id)
+  (deciding, ancestors) = input.identity(key, level)
+  parts = ancestors.filter(a => not ancestors.any(b => a != b and input.is_under(b, a)))
+  expect dimension.origin(id)
+    == if deciding == input.levels.size {
+      :filler_below(key)
+    } else if deciding > level {
+      :gap_above(parts)
+    } else if parts is [only] {
+      :original(only)
+    } else {
+      :combined(parts)
+    }
+}
+
+fn check_sharing(input: Input, dimension: Dimension) {
+  for level in 0..input.levels.size {
+    identities = input.records.map(key => input.identity(key, level))
+    for a, identity in identities {
+      for b in 0..a {
+        is_shared = dimension.member_of(a, level) == dimension.member_of(b, level)
+        expect is_shared == (identity == identities[b])
+      }
+    }
+  }
+}
+
+fn check_totals(input: Input, dimension: Dimension) {
+  amounts = List.filled_by(input.records.size, record => record * record - 3)
+  for level in 0..input.levels.size {
+    totals = dimension.totals(level, amounts)
+    expect totals.keys() == dimension.members_at(level)
+    expect totals.values().sum() == amounts.sum()
+
+    // The mapping gives back what an original member's total was, overlaps and all.
+    for member in input.members.filter(member => input.level(member.key) == level) {
+      var expected = 0
+      for record, key in input.records {
+        if input.is_under(key, member.key) { expected += amounts[record] }
+      }
+
+      shares = totals.filter((id, _) => dimension.stands_for(id).has(member.key))
+      expect shares.values().sum() == expected
+    }
+  }
+}
+
+// The result is regular and has no needless filler, so evening it out again changes nothing.
+fn check_regular(input: Input, dimension: Dimension) {
+  ids = List.filled_by(dimension.member_count(), index => Id { index })
+  for id in ids {
+    level = dimension.level(id)
+    children = ids.filter(child => dimension.parent(child) == id)
+    expect (dimension.parent(id) is none) == (level == 0)
+    expect children.is_empty() == (level == input.levels.size - 1)
+    expect children.all(child => dimension.level(child) == level + 1)
+    expect children.size <= 1 or not dimension.is_placeholder(id)
+    for child in children {
+      if dimension.origin(child) is :filler_below(key) {
+        expect children.size == 1 or input.records.has(key)
+      }
+    }
+  }
+
+  members = ids.map(id => Member {
+    key: "{id.index}",
+    level: input.levels[dimension.level(id)],
+    parents: if dimension.parent(id) is some(parent) { ["{parent.index}"] } else { [] },
+  })
+
+  paths = List.filled_by(input.records.size, record => dimension.path(record))
+  again = even_out(input.levels, members, paths.map(path => "{path[path.size - 1].index}"))
+  expect again.member_count() == dimension.member_count()
+  expect ids.all(id => again.parent(id) == dimension.parent(id))
+  expect List.filled_by(paths.size, record => again.path(record)) == paths
+}
+
+fn check_rules(input: Input) {
+  dimension = even_out(input.levels, input.members, input.records)
+  check_paths(input, dimension)
+  check_sharing(input, dimension)
+  check_totals(input, dimension)
+  check_regular(input, dimension)
+}
+
+// Makes a member for each item of `levels`. Wherever a link is allowed, `has_link` says whether to
+// make it.
+fn input_of(depth: Size, levels: [Int], has_link: fn() -> Bool) -> Input {
+  var members = List<Member>()
+  for at, level in levels {
+    var parents = List<Text>()
+    for other in reverse 0..levels.size {
+      if levels[other] < level and has_link() { parents.push("m{other}") }
+    }
+
+    members.push(Member { key: "m{at}", level: "L{level}", parents })
+  }
+
+  Input { levels: List.filled_by(depth, level => "L{level}"), members, records: [] }
+}
+
+test "the rules hold for every way to link two members on each of three levels" {
+  for links in 0..1 << 12 {
+    var bits = links
+    var input = input_of(3, [2, 0, 1, 1, 0, 2], () => {
+      is_set = bits % 2 == 1
+      bits /= 2
+      is_set
+    })
+
+    input.records = input.members.map(member => member.key)
+    check_rules(input)
+  }
+}
+
+test "the rules hold for random hierarchies" (seed: u64) {
+  var rng = random.new(seed)
+  depth = 1 + rng.below(6)
+  levels = List.filled_by(1 + rng.below(14), _ => rng.below(depth))
+  sparseness = 2 + rng.below(5)
+  var input = input_of(depth, levels, () => rng.below(sparseness) == 0)
+  input.records = List.filled_by(rng.below(12), _ => "m{rng.below(levels.size)}")
+  check_rules(input)
+}
