@@ -1,0 +1,77 @@
+// Evens out hierarchies that are large in different ways, and prints how long each took.
+
+import ragged { Member, even_out }
+
+fn check(name: Str, levels: [Text], members: [Member], records: [Text], expected_members: Int) {
+  start = Clock.monotonic()
+  dimension = even_out(levels, members, records)
+  evened = Clock.monotonic()
+  if dimension.member_count() != expected_members {
+    panic("{name}: {dimension.member_count()} members, and not {expected_members}")
+  }
+
+  amounts = List.filled(records.size, 1)
+  for level in [0, levels.size / 2, levels.size - 1] {
+    if dimension.totals(level, amounts).values().sum() != records.size {
+      panic("{name}: level {level} doesn't add up")
+    }
+
+    if dimension.members_at(level).any(id => dimension.label(id).is_empty()) {
+      panic("{name}: level {level} has a blank label")
+    }
+  }
+
+  Console.print("{name}: evened out in {evened - start}, reported in {Clock.monotonic() - evened}")
+}
+
+// A million products, of which a tenth have two categories and a tenth have none.
+fn catalog() {
+  var members = List<Member>()
+  for n in 0..100 { members.push(Member { key: "d{n}", level: "Department" }) }
+  for n in 0..10_000 {
+    members.push(Member { key: "c{n}", level: "Category", parents: ["d{n / 100}"] })
+  }
+
+  for n in 0..1_000_000 {
+    category = n / 100
+    parents: List<Text> = match n % 10 {
+      0 => ["c{category}", "c{(category + 100) % 10_000}"]
+      1 => ["d{category / 100}"]
+      else => ["c{category}"]
+    }
+
+    members.push(Member { key: "p{n}", level: "Product", parents })
+  }
+
+  // There are 10,000 pairs of categories, 100 pairs of departments and 100,000 gaps.
+  records = List.filled_by(2_000_000, n => "p{n * 7 % 1_000_000}")
+  check("catalog", ["Department", "Category", "Product"], members, records, members.size + 110_100)
+}
+
+// One product is in 100,000 categories, so that each of them needs a filler.
+fn wide() {
+  categories = List.filled_by(100_000, n => "c{n}")
+  var members = categories.map(key => Member { key, level: "Category" })
+  members.push(Member { key: "p", level: "Product", parents: categories })
+  check("wide", ["Category", "Product"], members, List.filled(100_000, "p"), 200_002)
+}
+
+// Each level's two members are under both of those above, which makes 2^999 routes to the top.
+fn deep() {
+  levels = List.filled_by(1000, level => "L{level}")
+  var members = List<Member>(), parents = List<Text>()
+  for level in levels {
+    keys: List<Text> = ["{level}a", "{level}b"]
+    for key in keys { members.push(Member { key, level, parents: copy parents }) }
+    parents = keys
+  }
+
+  // All but the lowest level get a combined member, and each original is continued down from there.
+  check("deep", levels, members, members.map(member => member.key), 2000 + 999 + 999 * 1000)
+}
+
+fn main() {
+  catalog()
+  wide()
+  deep()
+}
