@@ -1,7 +1,8 @@
 // The steps that build a tree.
 
-import ./ancestry { Ancestry }
-import ./node { Node }
+import ./ancestry { Ancestry, belongs_to, is_ascending }
+import ./hierarchy { Hierarchy }
+import ./node { Node, agree, are_sound, fits_under, is_linked, is_marked, reaches }
 
 // A tree in which some of the original members may not have been given their parent yet.
 pub type Draft {
@@ -10,10 +11,46 @@ pub type Draft {
   // Finds a node by its level and lineage. Placeholders are left out, so that none is used twice.
   reusable: Map<(Size, List<Size>), Size>,
 }
+  claim are_sound(@ancestry.hierarchy, @nodes)
+  claim every id, node in @nodes { id < @ancestry.hierarchy.members.size or is_linked(node) }
+  claim every key, id in @reusable {
+    id < @nodes.size and is_key_of(@ancestry.hierarchy, key.0, key.1, @nodes[id])
+  }
+
+spec fn is_key_of(hierarchy: Hierarchy, level: Size, lineage: [Size], node: Node) -> Bool {
+  not node.is_placeholder()
+    and node.level == level
+    and node.source < hierarchy.members.size
+    and is_ascending(lineage)
+    and every other: Size {
+      lineage.has(other)
+        == (belongs_to(hierarchy, node.source, other) and hierarchy.members[other].level <= level)
+    }
+}
+
+// A step keeps the hierarchy, and only adds nodes.
+pub spec fn Draft.extends(self, earlier: Draft) -> Bool {
+  identical(@ancestry, earlier.ancestry)
+    and @nodes.size >= earlier.nodes.size
+    and every id in 0..earlier.nodes.size { @nodes[id] == earlier.nodes[id] }
+}
 
 pub fn Draft.new(take ancestry: Ancestry) -> Draft {
+  claim identical(result.ancestry, old ancestry)
+  claim result.nodes.size == result.ancestry.hierarchy.members.size
+
   var nodes = List<Node>(), reusable = Map<(Size, List<Size>), Size>()
   for member, entry in ancestry.hierarchy.members {
+    invariant nodes.size == member
+    invariant every id, node in nodes {
+      is_marked(ancestry.hierarchy, id, node) and node.parent is none
+    }
+
+    invariant every key, id in reusable {
+      id < nodes.size and is_key_of(ancestry.hierarchy, key.0, key.1, nodes[id])
+    }
+
+    prove belongs_to(ancestry.hierarchy, member, member)
     nodes.push(Node { kind: :original, level: entry.level, parent: none, source: member })
 
     // Most members are at the lowest level, where nothing will look for a parent.
@@ -27,14 +64,42 @@ pub fn Draft.new(take ancestry: Ancestry) -> Draft {
 
 // Gives an original member its one parent, and adds any nodes that are missing above it.
 pub fn Draft.link(edit self, member: Size) {
+  proved require member < @ancestry.hierarchy.members.size
+  claim identical(@ancestry, old @ancestry) and @nodes.size >= old @nodes.size
+  claim is_linked(@nodes[member])
+  claim every id in 0..old @nodes.size { id == member or @nodes[id] == (old @nodes)[id] }
+
   var parent = @nearest_node_above(member)
   first_missing = if parent is some(nearest) { @nodes[nearest].level + 1 } else { 0 }
-  for level in first_missing..@nodes[member].level { parent = @add_above(member, level, parent) }
+  for level in first_missing..@nodes[member].level {
+    invariant @extends(old self)
+    invariant @can_continue(member, level, parent)
+
+    parent = @add_above(member, level, parent)
+  }
+
   @nodes[member].parent = parent
+}
+
+// The next node on the member's path, which is at `level`, can have this parent.
+spec fn Draft.can_continue(self, member: Size, level: Int, parent: Size?) -> Bool {
+  id = parent else return level == 0
+  id < @nodes.size
+    and @nodes[id].level + 1 == level
+    and agree(@ancestry.hierarchy, @nodes[id].source, member, level - 1)
+    and if @nodes[id].is_placeholder() { @nodes[id].source == member and id == @nodes.size - 1 }
 }
 
 // Returns the lowest node that the member's path can share with others.
 fn Draft.nearest_node_above(self, member: Size) -> Size? {
+  proved require member < @ancestry.hierarchy.members.size
+  claim if result is some(id) {
+    id < @nodes.size
+      and not @nodes[id].is_placeholder()
+      and @nodes[id].level < @nodes[member].level
+      and agree(@ancestry.hierarchy, @nodes[id].source, member, @nodes[id].level)
+  }
+
   entry = @ancestry.hierarchy.members[member]
   if entry.parents is [parent] and @nodes[parent].level + 1 == entry.level { return parent }
 
@@ -47,6 +112,10 @@ fn Draft.nearest_node_above(self, member: Size) -> Size? {
 
 // Adds the node that stands for a member's ancestors at `level`, and returns it.
 fn Draft.add_above(edit self, member: Size, level: Size, parent: Size?) -> Size {
+  proved require member < @ancestry.hierarchy.members.size
+  proved require level < @nodes[member].level and @can_continue(member, level, parent)
+  claim @extends(old self) and @can_continue(member, level + 1, result)
+
   added = @nodes.size
   if @ancestry.at_level(member, level).is_empty() {
     @nodes.push(Node { kind: :gap, level, parent, source: member })
@@ -60,13 +129,27 @@ fn Draft.add_above(edit self, member: Size, level: Size, parent: Size?) -> Size 
 
 // Continues a member down to the lowest level, and returns the node that it ends at.
 pub fn Draft.extend_down(edit self, member: Size) -> Size {
+  proved require member < @ancestry.hierarchy.members.size
+  claim @extends(old self)
+  claim @is_leaf_of(member, result)
+
   var last = member
   for level in @nodes[member].level + 1..@ancestry.hierarchy.levels.size {
+    invariant @extends(old self)
+    invariant @can_continue(member, level, last) and @nodes[last].source == member
+
     @nodes.push(Node { kind: :filler, level, parent: last, source: member })
     last = @nodes.size - 1
   }
 
   last
+}
+
+pub spec fn Draft.is_leaf_of(self, member: Int, leaf: Size) -> Bool {
+  leaf < @nodes.size
+    and @nodes[leaf].source == member
+    and @nodes[leaf].level + 1 == @ancestry.hierarchy.levels.size
+    and @nodes[leaf].kind is :original | :filler
 }
 
 // Gives up the index, and keeps the rest.

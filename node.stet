@@ -4,8 +4,72 @@
 // the same node if they have the same ancestors from there up, and a member's several parents
 // become one node. Where a lineage has nothing at some level, a placeholder takes that place.
 
+import ./ancestry { belongs_to }
+import ./hierarchy { Hierarchy }
+
 // A gap is a placeholder above a member, and a filler is one below it.
 pub type Kind = original | combined | gap | filler
 
 // The node stands for the part of the member `source`'s lineage that's at `level` or above it.
 pub data Node { kind: Kind, level: Size, parent: Size?, source: Size }
+
+pub fn Node.is_placeholder(self) -> Bool { @kind is :gap | :filler }
+
+// Two members have the same lineage at `level` and above it.
+pub spec fn agree(hierarchy: Hierarchy, a: Size, b: Size, level: Int) -> Bool {
+  a < hierarchy.members.size and b < hierarchy.members.size and every other: Size {
+    if other < hierarchy.members.size and hierarchy.members[other].level <= level {
+      belongs_to(hierarchy, a, other) == belongs_to(hierarchy, b, other)
+    }
+  }
+}
+
+// A member's lineage has something at `level`.
+pub spec fn reaches(hierarchy: Hierarchy, member: Size, level: Int) -> Bool {
+  member < hierarchy.members.size and any other: Size {
+    belongs_to(hierarchy, member, other) and hierarchy.members[other].level == level
+  }
+}
+
+// The node numbered `id` is what its kind says that it is.
+pub spec fn is_marked(hierarchy: Hierarchy, id: Int, node: Node) -> Bool {
+  if node.source >= hierarchy.members.size { return false }
+  source_level = hierarchy.members[node.source].level
+  is_reached = reaches(hierarchy, node.source, node.level)
+  (node.kind is :original) == (id < hierarchy.members.size) and match node.kind {
+    :original => node.source == id and node.level == source_level and is_reached
+    :combined => node.level < source_level and is_reached
+    :gap => node.level < source_level and not is_reached
+    :filler => source_level < node.level < hierarchy.levels.size and not is_reached
+  }
+}
+
+// `child` may be linked to `parent`, given their numbers.
+pub spec fn fits_under(
+  hierarchy: Hierarchy,
+  id: Int,
+  child: Node,
+  parent_id: Int,
+  parent: Node,
+) -> Bool {
+  parent.level + 1 == child.level
+    and agree(hierarchy, parent.source, child.source, parent.level)
+    and if parent.is_placeholder() {
+      // A placeholder's only child is the next node, unless it's the member that it was made for.
+      is_last = child.level == hierarchy.members[child.source].level
+      parent.source == child.source and id == if is_last { child.source } else { parent_id + 1 }
+    }
+}
+
+// All that holds of the nodes, apart from each having a parent.
+pub spec fn are_sound(hierarchy: Hierarchy, nodes: [Node]) -> Bool {
+  nodes.size >= hierarchy.members.size
+    and (every id, node in nodes { is_marked(hierarchy, id, node) })
+    and every id, node in nodes {
+      if node.parent is some(parent) {
+        parent < nodes.size and fits_under(hierarchy, id, node, parent, nodes[parent])
+      }
+    }
+}
+
+pub spec fn is_linked(node: Node) -> Bool { node.level == 0 or node.parent is not none }

@@ -107,7 +107,7 @@ pub fn Dimension.parent(self, id: Id) -> Id? {
 pub fn Dimension.is_placeholder(self, id: Id) -> Bool {
   require id.index < @member_count()
 
-  @tree.nodes[id.index].kind is :gap | :filler
+  @tree.nodes[id.index].is_placeholder()
 }
 
 pub fn Dimension.origin(self, id: Id) -> Origin {

@@ -2,7 +2,7 @@
 
 import ./ancestry { Ancestry }
 import ./draft { Draft }
-import ./node { Node }
+import ./node { Node, agree, are_sound, is_linked }
 
 pub type Tree {
   pub readonly ancestry: Ancestry,
@@ -11,27 +11,84 @@ pub type Tree {
   // Each record's node at the lowest level.
   pub readonly leaves: List<Size>,
 }
+  claim are_sound(@ancestry.hierarchy, @nodes)
+  claim every node in @nodes { is_linked(node) }
+  claim every leaf in @leaves {
+    leaf < @nodes.size
+      and @nodes[leaf].level + 1 == @ancestry.hierarchy.levels.size
+      and @nodes[leaf].kind is :original | :filler
+  }
 
 // `records` has the member that each record is against.
 pub fn Tree.new(take ancestry: Ancestry, records: [Size]) -> Tree {
+  proved require every member in records { member < ancestry.hierarchy.members.size }
+  claim identical(result.ancestry, old ancestry)
+  claim result.leaves.size == records.size
+  claim every record, leaf in result.leaves { result.nodes[leaf].source == records[record] }
+
   member_count = ancestry.hierarchy.members.size
   var draft = Draft(ancestry)
-  for member in 0..member_count { draft.link(member) }
+  for member in 0..member_count {
+    invariant identical(draft.ancestry, old ancestry)
+    invariant every id in 0..member { is_linked(draft.nodes[id]) }
 
+    draft.link(member)
+  }
+
+  ends = find_ends(draft.nodes, records)
   var leaf_of = List<Size>()
-  for member, is_end in find_ends(draft.nodes, records)[..member_count] {
-    leaf_of.push(if is_end { draft.extend_down(member) } else { member })
+  for member in 0..member_count {
+    invariant identical(draft.ancestry, old ancestry)
+    invariant every id in 0..member_count { is_linked(draft.nodes[id]) }
+    invariant leaf_of.size == member
+    invariant every id, leaf in leaf_of {
+      if ends[id] { draft.is_leaf_of(id, leaf) }
+    }
+
+    leaf_of.push(if ends[member] { draft.extend_down(member) } else { member })
   }
 
   (kept, nodes) = draft.finish()
   Tree { ancestry: kept, nodes, leaves: records.map(member => leaf_of[member]) }
 }
 
+// The node at `level` on the way from the top to `last`.
+pub spec fn Tree.above(self, last: Size, level: Int) -> Size {
+  require last < @nodes.size, 0 <= level <= @nodes[last].level
+  decreases @nodes[last].level
+  claim result < @nodes.size and @nodes[result].level == level
+  claim agree(@ancestry.hierarchy, @nodes[result].source, @nodes[last].source, level)
+
+  if @nodes[last].level > level and @nodes[last].parent is some(parent) {
+    @above(parent, level)
+  } else {
+    last
+  }
+}
+
+pub proof fn above_goes_by_parents(tree: Tree, last: Size, level: Int) {
+  require last < tree.nodes.size, 1 <= level <= tree.nodes[last].level
+  decreases tree.nodes[last].level
+  claim tree.nodes[tree.above(last, level)].parent == tree.above(last, level - 1)
+
+  if tree.nodes[last].level > level and tree.nodes[last].parent is some(parent) {
+    above_goes_by_parents(tree, parent, level)
+  }
+}
+
 // Returns the nodes on the way from the top to `last`.
 pub fn Tree.path_to(self, last: Size) -> List<Size> {
+  proved require last < @nodes.size
+  claim result.size == @nodes[last].level + 1
+  claim every level, id in result { id == @above(last, level) }
+
   var path = List.filled(@nodes[last].level + 1, last)
-  for level in reverse 1..path.size {
-    path[level - 1] = @nodes[path[level]].parent else panic("only the top level has no parents")
+  for level in reverse 0..path.size - 1 {
+    invariant path.size == @nodes[last].level + 1
+    invariant every done in level..path.size { path[done] == @above(last, done) }
+
+    proof above_goes_by_parents(self, last, level + 1)
+    path[level] = @nodes[path[level + 1]].parent else panic("only the top level has no parents")
   }
 
   path
@@ -39,8 +96,15 @@ pub fn Tree.path_to(self, last: Size) -> List<Size> {
 
 // Returns the node at `level` on the way from the top to `last`.
 pub fn Tree.climb(self, last: Size, level: Size) -> Size {
+  proved require last < @nodes.size and level <= @nodes[last].level
+  claim result == @above(last, level)
+
   var node = last
   while @nodes[node].level > level {
+    invariant node < @nodes.size and level <= @nodes[node].level
+    invariant @above(node, level) == @above(last, level)
+    decreases @nodes[node].level
+
     node = @nodes[node].parent else panic("only the top level has no parents")
   }
 
@@ -50,6 +114,8 @@ pub fn Tree.climb(self, last: Size, level: Size) -> Size {
 // Returns the original members that explain a node. For a gap, they're those of the first node
 // below it that isn't one.
 pub fn Tree.parts(self, id: Size) -> List<Size> {
+  proved require id < @nodes.size
+
   node = @nodes[id]
   var level = node.level
   if node.kind is :gap {
@@ -62,6 +128,16 @@ pub fn Tree.parts(self, id: Size) -> List<Size> {
 // Says for each node whether a path ends there, because it has no children or it has a record. This
 // has to follow the linking, which can move all of a member's children to combined members.
 fn find_ends(nodes: [Node], records: [Size]) -> List<Bool> {
+  proved require every node in nodes {
+    if node.parent is some(parent) { parent < nodes.size }
+  }
+
+  proved require every member in records { member < nodes.size }
+  claim result.size == nodes.size
+  claim every id, is_end in result {
+    is_end == (records.has(id) or every node in nodes { node.parent != id })
+  }
+
   var is_end = List.filled(nodes.size, true)
   for node in nodes {
     if node.parent is some(parent) { is_end[parent] = false }
