@@ -2,7 +2,7 @@
 
 import ./ancestry { Ancestry, belongs_to, is_ascending }
 import ./hierarchy { Hierarchy }
-import ./node { Node, agree, are_sound, fits_under, is_linked, is_marked, reaches }
+import ./node { Node, agree, are_distinct, are_sound, is_linked, is_marked, suits }
 
 // A tree in which some of the original members may not have been given their parent yet.
 pub type Draft {
@@ -12,10 +12,31 @@ pub type Draft {
   reusable: Map<(Size, List<Size>), Size>,
 }
   claim are_sound(@ancestry.hierarchy, @nodes)
+  claim are_distinct(@ancestry.hierarchy, @nodes)
   claim every id, node in @nodes { id < @ancestry.hierarchy.members.size or is_linked(node) }
   claim every key, id in @reusable {
     id < @nodes.size and is_key_of(@ancestry.hierarchy, key.0, key.1, @nodes[id])
   }
+  claim every node in @nodes { is_indexed(@ancestry.hierarchy, @reusable, node) }
+
+spec fn is_indexed(
+  hierarchy: Hierarchy,
+  reusable: Map<(Size, List<Size>), Size>,
+  node: Node,
+) -> Bool {
+  node.level + 1 >= hierarchy.levels.size or every lineage: List<Size> {
+    if is_key_of(hierarchy, node.level, lineage, node) { reusable.has((node.level, lineage)) }
+  }
+}
+
+proof fn has_one_key(hierarchy: Hierarchy, node: Node, lineage: [Size]) {
+  require is_key_of(hierarchy, node.level, lineage, node)
+  claim every other: List<Size> {
+    if is_key_of(hierarchy, node.level, other, node) { other == lineage }
+  } by {
+    same_members_sorted(other, lineage, (a, b) => a < b)
+  }
+}
 
 spec fn is_key_of(hierarchy: Hierarchy, level: Size, lineage: [Size], node: Node) -> Bool {
   not node.is_placeholder()
@@ -50,12 +71,16 @@ pub fn Draft.new(take ancestry: Ancestry) -> Draft {
       id < nodes.size and is_key_of(ancestry.hierarchy, key.0, key.1, nodes[id])
     }
 
+    invariant every node in nodes { is_indexed(ancestry.hierarchy, reusable, node) }
+
     prove belongs_to(ancestry.hierarchy, member, member)
     nodes.push(Node { kind: :original, level: entry.level, parent: none, source: member })
 
     // Most members are at the lowest level, where nothing will look for a parent.
     if entry.level + 1 < ancestry.hierarchy.levels.size {
-      reusable[(entry.level, ancestry.down_to(member, entry.level))] = member
+      lineage = ancestry.down_to(member, entry.level)
+      proof has_one_key(ancestry.hierarchy, nodes[member], lineage)
+      reusable[(entry.level, lineage)] = member
     }
   }
 
@@ -73,7 +98,7 @@ pub fn Draft.link(edit self, member: Size) {
   first_missing = if parent is some(nearest) { @nodes[nearest].level + 1 } else { 0 }
   for level in first_missing..@nodes[member].level {
     invariant @extends(old self)
-    invariant @can_continue(member, level, parent)
+    invariant @can_continue(member, level, parent) and @lacks_nodes(member, level)
 
     parent = @add_above(member, level, parent)
   }
@@ -90,6 +115,15 @@ spec fn Draft.can_continue(self, member: Size, level: Int, parent: Size?) -> Boo
     and if @nodes[id].is_placeholder() { @nodes[id].source == member and id == @nodes.size - 1 }
 }
 
+// No node suits the member at `first`, or at any level between that and its own.
+spec fn Draft.lacks_nodes(self, member: Size, first: Int) -> Bool {
+  member < @nodes.size and every node in @nodes {
+    if first <= node.level < @nodes[member].level {
+      not suits(@ancestry.hierarchy, node, member, node.level)
+    }
+  }
+}
+
 // Returns the lowest node that the member's path can share with others.
 fn Draft.nearest_node_above(self, member: Size) -> Size? {
   proved require member < @ancestry.hierarchy.members.size
@@ -100,11 +134,22 @@ fn Draft.nearest_node_above(self, member: Size) -> Size? {
       and agree(@ancestry.hierarchy, @nodes[id].source, member, @nodes[id].level)
   }
 
+  claim @lacks_nodes(member, if result is some(id) { @nodes[id].level + 1 } else { 0 })
+
   entry = @ancestry.hierarchy.members[member]
   if entry.parents is [parent] and @nodes[parent].level + 1 == entry.level { return parent }
 
   for level in reverse 0..entry.level {
-    if @reusable.get((level, @ancestry.down_to(member, level))) is some(node) { return node }
+    invariant @lacks_nodes(member, level)
+
+    lineage = @ancestry.down_to(member, level)
+    prove every node in @nodes {
+      if suits(@ancestry.hierarchy, node, member, level) {
+        is_key_of(@ancestry.hierarchy, level, lineage, node)
+      }
+    }
+
+    if @reusable.get((level, lineage)) is some(node) { return node }
   }
 
   none
@@ -114,14 +159,18 @@ fn Draft.nearest_node_above(self, member: Size) -> Size? {
 fn Draft.add_above(edit self, member: Size, level: Size, parent: Size?) -> Size {
   proved require member < @ancestry.hierarchy.members.size
   proved require level < @nodes[member].level and @can_continue(member, level, parent)
+  proved require @lacks_nodes(member, level)
   claim @extends(old self) and @can_continue(member, level + 1, result)
+  claim @lacks_nodes(member, level + 1)
 
   added = @nodes.size
   if @ancestry.at_level(member, level).is_empty() {
     @nodes.push(Node { kind: :gap, level, parent, source: member })
   } else {
+    lineage = @ancestry.down_to(member, level)
     @nodes.push(Node { kind: :combined, level, parent, source: member })
-    @reusable[(level, @ancestry.down_to(member, level))] = added
+    proof has_one_key(@ancestry.hierarchy, @nodes[added], lineage)
+    @reusable[(level, lineage)] = added
   }
 
   added

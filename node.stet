@@ -73,3 +73,17 @@ pub spec fn are_sound(hierarchy: Hierarchy, nodes: [Node]) -> Bool {
 }
 
 pub spec fn is_linked(node: Node) -> Bool { node.level == 0 or node.parent is not none }
+
+// The node stands for the member's lineage at `level`, so the member's path could go through it.
+pub spec fn suits(hierarchy: Hierarchy, node: Node, member: Size, level: Int) -> Bool {
+  not node.is_placeholder() and node.level == level and agree(hierarchy, node.source, member, level)
+}
+
+// Apart from placeholders, no two nodes stand for the same thing.
+pub spec fn are_distinct(hierarchy: Hierarchy, nodes: [Node]) -> Bool {
+  every later, node in nodes {
+    every earlier in 0..later {
+      node.is_placeholder() or not suits(hierarchy, nodes[earlier], node.source, node.level)
+    }
+  }
+}

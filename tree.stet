@@ -2,7 +2,7 @@
 
 import ./ancestry { Ancestry }
 import ./draft { Draft }
-import ./node { Node, agree, are_sound, is_linked }
+import ./node { Node, agree, are_distinct, are_sound, is_linked }
 
 pub type Tree {
   pub readonly ancestry: Ancestry,
@@ -12,6 +12,7 @@ pub type Tree {
   pub readonly leaves: List<Size>,
 }
   claim are_sound(@ancestry.hierarchy, @nodes)
+  claim are_distinct(@ancestry.hierarchy, @nodes)
   claim every node in @nodes { is_linked(node) }
   claim every leaf in @leaves {
     leaf < @nodes.size
