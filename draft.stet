@@ -92,6 +92,11 @@ pub fn Draft.link(edit self, member: Size) {
   proved require member < @ancestry.hierarchy.members.size
   claim identical(@ancestry, old @ancestry) and @nodes.size >= old @nodes.size
   claim is_linked(@nodes[member])
+  spec entry = old @ancestry.hierarchy.members[member]
+  claim if @ancestry.hierarchy.is_plainly_linked(entry) {
+    @nodes.size == old @nodes.size and @nodes[member].parent == entry.parents.first()
+  }
+
   claim every id in 0..old @nodes.size { id == member or @nodes[id] == (old @nodes)[id] }
 
   var parent = @nearest_node_above(member)
@@ -99,6 +104,7 @@ pub fn Draft.link(edit self, member: Size) {
   for level in first_missing..@nodes[member].level {
     invariant @extends(old self)
     invariant @can_continue(member, level, parent) and @lacks_nodes(member, level)
+    invariant if level == first_missing { @nodes.size == old @nodes.size }
 
     parent = @add_above(member, level, parent)
   }
@@ -132,6 +138,10 @@ fn Draft.nearest_node_above(self, member: Size) -> Size? {
       and not @nodes[id].is_placeholder()
       and @nodes[id].level < @nodes[member].level
       and agree(@ancestry.hierarchy, @nodes[id].source, member, @nodes[id].level)
+  }
+
+  claim if @ancestry.hierarchy.is_plainly_linked(@ancestry.hierarchy.members[member]) {
+    result == @ancestry.hierarchy.members[member].parents.first()
   }
 
   claim @lacks_nodes(member, if result is some(id) { @nodes[id].level + 1 } else { 0 })
@@ -181,10 +191,12 @@ pub fn Draft.extend_down(edit self, member: Size) -> Size {
   proved require member < @ancestry.hierarchy.members.size
   claim @extends(old self)
   claim @is_leaf_of(member, result)
+  claim @nodes.size == old @nodes.size + @ancestry.hierarchy.levels.size - 1 - @nodes[member].level
 
   var last = member
   for level in @nodes[member].level + 1..@ancestry.hierarchy.levels.size {
     invariant @extends(old self)
+    invariant @nodes.size == old @nodes.size + level - 1 - @nodes[member].level
     invariant @can_continue(member, level, last) and @nodes[last].source == member
 
     @nodes.push(Node { kind: :filler, level, parent: last, source: member })

@@ -164,3 +164,23 @@ pub spec fn Hierarchy.describes(self, levels: [Text], members: [Member]) -> Bool
         and every i, parent in entry.parents { @members[parent].key == members[at].parents[i] }
     }
 }
+
+// The member is at the top, or has just one parent, which is on the level just above it.
+pub spec fn Hierarchy.is_plainly_linked(self, member: Entry) -> Bool {
+  member.level == 0
+    or (member.parents is [parent]
+      and parent < @members.size
+      and @members[parent].level + 1 == member.level)
+}
+
+// No level is skipped, no member has two parents, no branch ends early, and every record is against
+// a member at the lowest level.
+pub spec fn Hierarchy.is_regular(self, records: [Size]) -> Bool {
+  (every member in @members { @is_plainly_linked(member) })
+    and (every at, member in @members {
+      member.level + 1 == @levels.size or any child in @members { child.parents.first() == at }
+    })
+    and every at in records {
+      at < @members.size and @members[at].level + 1 == @levels.size
+    }
+}

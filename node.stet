@@ -74,6 +74,12 @@ pub spec fn are_sound(hierarchy: Hierarchy, nodes: [Node]) -> Bool {
 
 pub spec fn is_linked(node: Node) -> Bool { node.level == 0 or node.parent is not none }
 
+// There are no new nodes, and the first `count` members have the parents that they came with.
+pub spec fn are_unchanged(hierarchy: Hierarchy, nodes: [Node], count: Int) -> Bool {
+  count <= nodes.size == hierarchy.members.size
+    and every id in 0..count { nodes[id].parent == hierarchy.members[id].parents.first() }
+}
+
 // The node stands for the member's lineage at `level`, so the member's path could go through it.
 pub spec fn suits(hierarchy: Hierarchy, node: Node, member: Size, level: Int) -> Bool {
   not node.is_placeholder() and node.level == level and agree(hierarchy, node.source, member, level)

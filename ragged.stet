@@ -4,7 +4,7 @@
 pub module
 
 import ./ancestry { Ancestry }
-import ./hierarchy { Hierarchy }
+import ./hierarchy { Hierarchy, is_well_formed }
 import ./tree { Tree }
 
 pub type Member = hierarchy.Member
@@ -32,9 +32,32 @@ pub type Dimension { tree: Tree }
 // Makes a hierarchy regular. `levels` has the levels' names from the top down, `members` may be in
 // any order, and `records` has the key of the member that each record is against, at any level.
 pub fn even_out(levels: [Text], members: [Member], records: [Text]) -> Dimension fails Problem {
+  claim succeeds
+    == (is_well_formed(levels, members) and every key in records {
+      any member in members { member.key == key }
+    })
+
+  claim if succeeds { result.is_made_from(levels, members, records) }
+
+  // A hierarchy that's already regular gets no new members, and keeps its links.
+  claim if succeeds and result.was_regular() {
+    result.member_count() == members.size and every at, member in members {
+      id = Id { index: at }
+      levels[result.level(id)] == member.level
+        and if result.parent(id) is some(parent) {
+          member.parents is [key] and key == members[parent.index].key
+        } else {
+          member.parents.is_empty()
+        }
+    }
+  }
+
   checked = Hierarchy(levels, members)
   var recorded = List<Size>()
   for record, key in records {
+    invariant recorded.size == record
+    invariant every at, member in recorded { checked.find(records[at]) == member }
+
     recorded.push(checked.find(key) else fail :unknown_member(record, key))
   }
 
@@ -149,3 +172,27 @@ fn Dimension.entry(self, member: Size) -> read hierarchy.Entry {
 }
 
 fn Dimension.keys(self, members: [Size]) -> List<Text> { members.map(member => @entry(member).key) }
+
+// The position of the original member that a record is against.
+spec fn Dimension.recorded(self, record: Size) -> Size {
+  require record < @tree.leaves.size
+
+  @tree.nodes[@tree.leaves[record]].source
+}
+
+// This holds the input's levels, members, links and records.
+pub spec fn Dimension.is_made_from(
+  self,
+  levels: [Text],
+  members: [Member],
+  records: [Text],
+) -> Bool {
+  @tree.ancestry.hierarchy.describes(levels, members)
+    and @tree.leaves.size == records.size
+    and every record, key in records { members[@recorded(record)].key == key }
+}
+
+// The input that this was made from needed no reshaping.
+pub spec fn Dimension.was_regular(self) -> Bool {
+  @tree.ancestry.hierarchy.is_regular(@tree.leaves.map(leaf => @tree.nodes[leaf].source))
+}

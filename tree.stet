@@ -2,7 +2,7 @@
 
 import ./ancestry { Ancestry }
 import ./draft { Draft }
-import ./node { Node, agree, are_distinct, are_sound, is_linked }
+import ./node { Node, agree, are_distinct, are_sound, are_unchanged, is_linked }
 
 pub type Tree {
   pub readonly ancestry: Ancestry,
@@ -26,12 +26,17 @@ pub fn Tree.new(take ancestry: Ancestry, records: [Size]) -> Tree {
   claim identical(result.ancestry, old ancestry)
   claim result.leaves.size == records.size
   claim every record, leaf in result.leaves { result.nodes[leaf].source == records[record] }
+  spec hierarchy = old ancestry.hierarchy
+  claim if hierarchy.is_regular(records) {
+    are_unchanged(hierarchy, result.nodes, hierarchy.members.size)
+  }
 
   member_count = ancestry.hierarchy.members.size
   var draft = Draft(ancestry)
   for member in 0..member_count {
     invariant identical(draft.ancestry, old ancestry)
     invariant every id in 0..member { is_linked(draft.nodes[id]) }
+    invariant if hierarchy.is_regular(records) { are_unchanged(hierarchy, draft.nodes, member) }
 
     draft.link(member)
   }
@@ -41,6 +46,10 @@ pub fn Tree.new(take ancestry: Ancestry, records: [Size]) -> Tree {
   for member in 0..member_count {
     invariant identical(draft.ancestry, old ancestry)
     invariant every id in 0..member_count { is_linked(draft.nodes[id]) }
+    invariant if hierarchy.is_regular(records) {
+      are_unchanged(hierarchy, draft.nodes, member_count)
+    }
+
     invariant leaf_of.size == member
     invariant every id, leaf in leaf_of {
       if ends[id] { draft.is_leaf_of(id, leaf) }
