@@ -3,9 +3,13 @@
 
 pub module
 
-import ./ancestry { Ancestry }
+must only panic explicitly
+must terminate
+
+import ./ancestry { Ancestry, belongs_to }
 import ./hierarchy { Hierarchy, is_well_formed }
-import ./tree { Tree }
+import ./node { agree }
+import ./tree { Tree, above_goes_by_parents }
 
 pub type Member = hierarchy.Member
 pub type Problem = hierarchy.Problem
@@ -75,6 +79,9 @@ pub fn Dimension.record_count(self) -> Size { @tree.leaves.size }
 // Returns a record's member at each level, from the top down.
 pub fn Dimension.path(self, record: Size) -> List<Id> {
   require record < @record_count()
+  claim never panics
+  claim result.size == @levels().size
+  claim every level, id in result { id.index == @holder(record, level) }
 
   @tree.path_to(@tree.leaves[record]).map(index => Id { index })
 }
@@ -82,6 +89,11 @@ pub fn Dimension.path(self, record: Size) -> List<Id> {
 // Returns a record's member at one level.
 pub fn Dimension.member_of(self, record: Size, level: Size) -> Id {
   require record < @record_count(), level < @levels().size
+  claim never panics
+  claim result.index == @holder(record, level)
+  claim if level > 0 { @parent(result) == Id { index: @holder(record, level - 1) } } by {
+    above_goes_by_parents(@tree, @tree.leaves[record], level)
+  }
 
   Id { index: @tree.climb(@tree.leaves[record], level) }
 }
@@ -91,9 +103,35 @@ pub fn Dimension.member_of(self, record: Size, level: Size) -> Id {
 pub fn Dimension.totals(self, level: Size, amounts: [Int]) -> Map<Id, i128> {
   require level < @levels().size, amounts.size == @record_count()
 
+  // Every level has the same grand total.
+  claim result.values().sum() == amounts.sum()
+
+  // The level's members are all there, and each has the amounts of just its own records.
+  claim every id: Id {
+    result.has(id) == (id.index < @member_count() and @level(id) == level)
+  }
+
+  claim every id, total in result { total == @amount_of(id, level, amounts) }
+
   var totals = Map<Id, i128>()
-  for id in @members_at(level) { totals[id] = 0 }
-  for record, amount in amounts { totals.get_or_insert(@member_of(record, level), 0) += amount }
+  for id in @members_at(level) {
+    invariant totals.values().sum() == 0 and every _, total in totals { total == 0 }
+
+    totals[id] = 0
+  }
+
+  for record, amount in amounts {
+    invariant totals.values().sum() == amounts[..record].sum()
+    invariant every _, total in totals { -(record << 63) <= total <= record << 63 }
+    invariant every id: Id {
+      totals.has(id) == (id.index < @member_count() and @level(id) == level)
+    }
+
+    invariant every id, total in totals { total == @amount_of(id, level, amounts[..record]) }
+
+    totals.get_or_insert(@member_of(record, level), 0) += amount
+  }
+
   totals
 }
 
@@ -105,9 +143,16 @@ pub fn Dimension.find(self, key: Str) -> Id? {
 // Returns a level's original members in the order that they were given, and then its new ones.
 pub fn Dimension.members_at(self, level: Size) -> List<Id> {
   require level < @levels().size
+  claim every id: Id {
+    result.has(id) == (id.index < @member_count() and @level(id) == level)
+  }
 
   var members = List<Id>()
   for index, node in @tree.nodes {
+    invariant every id: Id {
+      members.has(id) == (id.index < index and @level(id) == level)
+    }
+
     if node.level == level { members.push(Id { index }) }
   }
 
@@ -168,16 +213,56 @@ pub fn Dimension.label(self, id: Id) -> Text {
 }
 
 fn Dimension.entry(self, member: Size) -> read hierarchy.Entry {
+  require member < @tree.ancestry.hierarchy.members.size
+
   @tree.ancestry.hierarchy.members[member]
 }
 
-fn Dimension.keys(self, members: [Size]) -> List<Text> { members.map(member => @entry(member).key) }
+fn Dimension.keys(self, members: [Size]) -> List<Text> {
+  proved require every member in members { member < @tree.ancestry.hierarchy.members.size }
+
+  members.map(member => @entry(member).key)
+}
 
 // The position of the original member that a record is against.
-spec fn Dimension.recorded(self, record: Size) -> Size {
+pub spec fn Dimension.recorded(self, record: Size) -> Size {
   require record < @tree.leaves.size
 
   @tree.nodes[@tree.leaves[record]].source
+}
+
+// The index of a record's member at `level`.
+pub spec fn Dimension.holder(self, record: Int, level: Int) -> Size {
+  require 0 <= record < @tree.leaves.size, 0 <= level < @levels().size
+
+  @tree.above(@tree.leaves[record], level)
+}
+
+// The sum of the amounts of the records that have `id` as their member at `level`.
+pub spec fn Dimension.amount_of(self, id: Id, level: Size, amounts: [Int]) -> Int {
+  require amounts.size <= @tree.leaves.size, level < @levels().size
+
+  last = amounts.last() else return 0
+  record = amounts.size - 1
+  @amount_of(id, level, amounts[..record])
+    + if @holder(record, level) == id.index { last } else { 0 }
+}
+
+// In the input, a record's member is the one with this key or is under it, and that's at `level`.
+pub spec fn Dimension.had_ancestor(self, record: Size, level: Size, key: Str) -> Bool {
+  require record < @tree.leaves.size
+
+  given = @tree.ancestry.hierarchy
+  any at, member in given.members {
+    member.key == key and member.level == level and belongs_to(given, @recorded(record), at)
+  }
+}
+
+// In the input, two records had the same ancestors at `level` and above it.
+pub spec fn Dimension.had_same_ancestors(self, a: Size, b: Size, level: Size) -> Bool {
+  require a < @tree.leaves.size, b < @tree.leaves.size
+
+  agree(@tree.ancestry.hierarchy, @recorded(a), @recorded(b), level)
 }
 
 // This holds the input's levels, members, links and records.

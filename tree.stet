@@ -125,11 +125,14 @@ pub fn Tree.climb(self, last: Size, level: Size) -> Size {
 // below it that isn't one.
 pub fn Tree.parts(self, id: Size) -> List<Size> {
   proved require id < @nodes.size
+  claim every part in result { part < @ancestry.hierarchy.members.size }
 
   node = @nodes[id]
   var level = node.level
   if node.kind is :gap {
-    while @ancestry.at_level(node.source, level).is_empty() { level += 1 }
+    while level < @nodes[node.source].level and @ancestry.at_level(node.source, level).is_empty() {
+      level += 1
+    }
   }
 
   @ancestry.most_specific(node.source, level)

@@ -1,0 +1,63 @@
+// The rules that take several calls to state. Each holds for any Dimension, and `even_out` claims
+// that a Dimension holds the input that it was made from.
+
+import ./ragged { Dimension, Id }
+
+// A record has one member at each level, and each of those is inside the one above it.
+pub proof fn a_path_has_one_member_at_each_level(dimension: Dimension, record: Size, level: Size) {
+  require record < dimension.record_count(), level < dimension.levels().size
+
+  spec id = dimension.member_of(record, level)
+  claim dimension.path(record).size == dimension.levels().size
+    and dimension.path(record)[level] == id
+  claim dimension.level(id) == level
+  claim if level == 0 {
+    dimension.parent(id) is none
+  } else {
+    dimension.parent(id) == dimension.member_of(record, level - 1)
+  }
+}
+
+// No ancestor is lost, and none is made up.
+pub proof fn ancestors_are_recoverable(dimension: Dimension, record: Size, level: Size, key: Text) {
+  require record < dimension.record_count(), level < dimension.levels().size
+  claim dimension.stands_for(dimension.member_of(record, level)).has(key)
+    == dimension.had_ancestor(record, level, key)
+}
+
+// A record goes through a placeholder exactly where it had no ancestor.
+pub proof fn placeholders_are_marked(dimension: Dimension, record: Size, level: Size) {
+  require record < dimension.record_count(), level < dimension.levels().size
+
+  spec id = dimension.member_of(record, level)
+  claim dimension.is_placeholder(id) == dimension.stands_for(id).is_empty()
+}
+
+// No two branches meet at a placeholder.
+pub proof fn a_placeholder_has_one_child(dimension: Dimension, a: Id, b: Id, parent: Id) {
+  require a.index < dimension.member_count(), b.index < dimension.member_count()
+  require dimension.parent(a) == parent, dimension.parent(b) == parent
+  claim if dimension.is_placeholder(parent) { a == b }
+}
+
+// Records only meet at the lowest level, in a placeholder or not, if they're against the same
+// member.
+pub proof fn the_lowest_level_mixes_nothing(dimension: Dimension, a: Size, b: Size) {
+  require a < dimension.record_count(), b < dimension.record_count()
+
+  spec lowest = dimension.levels().size - 1
+  claim if dimension.member_of(a, lowest) == dimension.member_of(b, lowest) {
+    dimension.recorded(a) == dimension.recorded(b)
+  }
+}
+
+// Records that had an ancestor at some level share their member there exactly when they had the
+// same ancestors from there up.
+pub proof fn like_records_stay_together(dimension: Dimension, a: Size, b: Size, level: Size) {
+  require a < dimension.record_count(),
+    b < dimension.record_count(),
+    level < dimension.levels().size
+  require not dimension.is_placeholder(dimension.member_of(a, level))
+  claim (dimension.member_of(a, level) == dimension.member_of(b, level))
+    == dimension.had_same_ancestors(a, b, level)
+}
