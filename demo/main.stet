@@ -1,0 +1,62 @@
+// Reports a shop's sales at each level of a ragged catalog.
+
+import ragged { Dimension, Member }
+import unicode
+
+data Sale { item: Text, dollars: Int }
+
+const levels: List<Text> = ["Department", "Category", "Product"]
+
+// The pop-up book is in two categories, and the gift card is in none.
+const catalog: List<Member> = [
+  Member { key: "Media", level: "Department" },
+  Member { key: "Kids", level: "Department" },
+  Member { key: "Books", level: "Category", parents: ["Media"] },
+  Member { key: "Toys", level: "Category", parents: ["Kids"] },
+  Member { key: "Atlas", level: "Product", parents: ["Books"] },
+  Member { key: "Kite", level: "Product", parents: ["Toys"] },
+  Member { key: "Pop-up book", level: "Product", parents: ["Books", "Toys"] },
+  Member { key: "Gift card", level: "Product", parents: ["Media"] },
+]
+
+const sales: List<Sale> = [
+  Sale { item: "Atlas", dollars: 30 },
+  Sale { item: "Kite", dollars: 18 },
+  Sale { item: "Pop-up book", dollars: 12 },
+  Sale { item: "Gift card", dollars: 25 },
+  Sale { item: "Kids", dollars: 15 },  // It was rung up against a whole department.
+]
+
+fn print_paths(dimension: Dimension) {
+  var rows: List<List<Text>> = [levels]
+  for record in 0..sales.size {
+    rows.push(dimension.path(record).map(id => dimension.label(id)))
+  }
+
+  Console.print(unicode.format_table(rows, []))
+}
+
+fn print_totals(dimension: Dimension, level: Size) {
+  totals = dimension.totals(level, sales.map(sale => sale.dollars))
+  var rows: List<List<Text>> = [[levels[level], "Sales"]]
+  for id, total in totals { rows.push([dimension.label(id), "{total}"]) }
+  rows.push(["Total", "{totals.values().sum()}"])
+  Console.print(unicode.format_table(rows, [:left, :right]))
+}
+
+// Maps the categories back to the original ones, whose totals overlap and so don't add up.
+fn print_original_categories(dimension: Dimension) {
+  var originals = Map<Text, i128>()
+  for id, total in dimension.totals(1, sales.map(sale => sale.dollars)) {
+    for key in dimension.stands_for(id) { originals.get_or_insert(key, 0) += total }
+  }
+
+  for key, total in originals { Console.print("Everything in {key}, shared or not: {total}") }
+}
+
+fn main() {
+  dimension = ragged.even_out(levels, catalog, sales.map(sale => sale.item))
+  print_paths(dimension)
+  for level in 0..levels.size { print_totals(dimension, level) }
+  print_original_categories(dimension)
+}
