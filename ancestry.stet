@@ -39,13 +39,7 @@ pub fn Ancestry.new(take hierarchy: Hierarchy) -> Ancestry {
 
   // Going down a level at a time means that a member's parents are always done before it.
   for level in 0..hierarchy.levels.size {
-    invariant lineages.size == hierarchy.members.size
-    invariant every done, entry in hierarchy.members {
-      if entry.level < level { is_lineage(hierarchy, done, lineages[done]) }
-    }
-
     for at, member in hierarchy.members {
-      invariant lineages.size == hierarchy.members.size
       invariant every done, entry in hierarchy.members {
         if entry.level < level or (entry.level == level and done < at) {
           is_lineage(hierarchy, done, lineages[done])

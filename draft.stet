@@ -2,7 +2,7 @@
 
 import ./ancestry { Ancestry, belongs_to, is_ascending }
 import ./hierarchy { Hierarchy }
-import ./node { Node, agree, are_distinct, are_sound, is_linked, is_marked, suits }
+import ./node { Node, agree, are_distinct, are_sound, is_linked, suits }
 
 // A tree in which some of the original members may not have been given their parent yet.
 pub type Draft {
@@ -19,6 +19,7 @@ pub type Draft {
   }
   claim every node in @nodes { is_indexed(@ancestry.hierarchy, @reusable, node) }
 
+// A node that could be a parent is in `reusable`, unless it's a placeholder.
 spec fn is_indexed(
   hierarchy: Hierarchy,
   reusable: Map<(Size, List<Size>), Size>,
@@ -38,6 +39,7 @@ proof fn has_one_key(hierarchy: Hierarchy, node: Node, lineage: [Size]) {
   }
 }
 
+// The level and the list say what this node stands for.
 spec fn is_key_of(hierarchy: Hierarchy, level: Size, lineage: [Size], node: Node) -> Bool {
   not node.is_placeholder()
     and node.level == level
@@ -50,7 +52,7 @@ spec fn is_key_of(hierarchy: Hierarchy, level: Size, lineage: [Size], node: Node
 }
 
 // A step keeps the hierarchy, and only adds nodes.
-pub spec fn Draft.extends(self, earlier: Draft) -> Bool {
+spec fn Draft.extends(self, earlier: Draft) -> Bool {
   identical(@ancestry, earlier.ancestry)
     and @nodes.size >= earlier.nodes.size
     and every id in 0..earlier.nodes.size { @nodes[id] == earlier.nodes[id] }
@@ -63,17 +65,7 @@ pub fn Draft.new(take ancestry: Ancestry) -> Draft {
   var nodes = List<Node>(), reusable = Map<(Size, List<Size>), Size>()
   for member, entry in ancestry.hierarchy.members {
     invariant nodes.size == member
-    invariant every id, node in nodes {
-      is_marked(ancestry.hierarchy, id, node) and node.parent is none
-    }
 
-    invariant every key, id in reusable {
-      id < nodes.size and is_key_of(ancestry.hierarchy, key.0, key.1, nodes[id])
-    }
-
-    invariant every node in nodes { is_indexed(ancestry.hierarchy, reusable, node) }
-
-    prove belongs_to(ancestry.hierarchy, member, member)
     nodes.push(Node { kind: :original, level: entry.level, parent: none, source: member })
 
     // Most members are at the lowest level, where nothing will look for a parent.
@@ -102,9 +94,8 @@ pub fn Draft.link(edit self, member: Size) {
   var parent = @nearest_node_above(member)
   first_missing = if parent is some(nearest) { @nodes[nearest].level + 1 } else { 0 }
   for level in first_missing..@nodes[member].level {
-    invariant @extends(old self)
+    // The path is in place down to `parent`, and none of the nodes that it still needs exists yet.
     invariant @can_continue(member, level, parent) and @lacks_nodes(member, level)
-    invariant if level == first_missing { @nodes.size == old @nodes.size }
 
     parent = @add_above(member, level, parent)
   }
@@ -153,11 +144,6 @@ fn Draft.nearest_node_above(self, member: Size) -> Size? {
     invariant @lacks_nodes(member, level)
 
     lineage = @ancestry.down_to(member, level)
-    prove every node in @nodes {
-      if suits(@ancestry.hierarchy, node, member, level) {
-        is_key_of(@ancestry.hierarchy, level, lineage, node)
-      }
-    }
 
     if @reusable.get((level, lineage)) is some(node) { return node }
   }
@@ -195,8 +181,6 @@ pub fn Draft.extend_down(edit self, member: Size) -> Size {
 
   var last = member
   for level in @nodes[member].level + 1..@ancestry.hierarchy.levels.size {
-    invariant @extends(old self)
-    invariant @nodes.size == old @nodes.size + level - 1 - @nodes[member].level
     invariant @can_continue(member, level, last) and @nodes[last].source == member
 
     @nodes.push(Node { kind: :filler, level, parent: last, source: member })

@@ -149,10 +149,6 @@ pub fn Dimension.members_at(self, level: Size) -> List<Id> {
 
   var members = List<Id>()
   for index, node in @tree.nodes {
-    invariant every id: Id {
-      members.has(id) == (id.index < index and @level(id) == level)
-    }
-
     if node.level == level { members.push(Id { index }) }
   }
 

@@ -34,7 +34,6 @@ pub fn Tree.new(take ancestry: Ancestry, records: [Size]) -> Tree {
   member_count = ancestry.hierarchy.members.size
   var draft = Draft(ancestry)
   for member in 0..member_count {
-    invariant identical(draft.ancestry, old ancestry)
     invariant every id in 0..member { is_linked(draft.nodes[id]) }
     invariant if hierarchy.is_regular(records) { are_unchanged(hierarchy, draft.nodes, member) }
 
@@ -44,7 +43,6 @@ pub fn Tree.new(take ancestry: Ancestry, records: [Size]) -> Tree {
   ends = find_ends(draft.nodes, records)
   var leaf_of = List<Size>()
   for member in 0..member_count {
-    invariant identical(draft.ancestry, old ancestry)
     invariant every id in 0..member_count { is_linked(draft.nodes[id]) }
     invariant if hierarchy.is_regular(records) {
       are_unchanged(hierarchy, draft.nodes, member_count)
@@ -94,7 +92,6 @@ pub fn Tree.path_to(self, last: Size) -> List<Size> {
 
   var path = List.filled(@nodes[last].level + 1, last)
   for level in reverse 0..path.size - 1 {
-    invariant path.size == @nodes[last].level + 1
     invariant every done in level..path.size { path[done] == @above(last, done) }
 
     proof above_goes_by_parents(self, last, level + 1)
@@ -112,7 +109,6 @@ pub fn Tree.climb(self, last: Size, level: Size) -> Size {
   var node = last
   while @nodes[node].level > level {
     invariant node < @nodes.size and level <= @nodes[node].level
-    invariant @above(node, level) == @above(last, level)
     decreases @nodes[node].level
 
     node = @nodes[node].parent else panic("only the top level has no parents")
