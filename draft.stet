@@ -144,7 +144,6 @@ fn Draft.nearest_node_above(self, member: Size) -> Size? {
     invariant @lacks_nodes(member, level)
 
     lineage = @ancestry.down_to(member, level)
-
     if @reusable.get((level, lineage)) is some(node) { return node }
   }
 

@@ -195,6 +195,27 @@ pub fn Dimension.stands_for(self, id: Id) -> List<Text> {
   @keys(@tree.ancestry.at_level(node.source, node.level))
 }
 
+// Returns the keys of the original members at higher levels that this one is under, directly or
+// not, in the order that they were given.
+pub fn Dimension.ancestors(self, id: Id) -> List<Text> {
+  require id.index < @member_count()
+
+  // An original member has just the ancestors that it had in the input, whether or not it has
+  // records.
+  spec given = @tree.ancestry.hierarchy
+  claim if id.index < given.members.size {
+    every key: Text {
+      result.has(key) == any at, member in given.members {
+        member.key == key and at != id.index and belongs_to(given, id.index, at)
+      }
+    }
+  }
+
+  parent = @tree.nodes[id.index].parent else return []
+  node = @tree.nodes[parent]
+  @keys(@tree.ancestry.down_to(node.source, node.level))
+}
+
 // Returns a name for people to read. Two members can have the same label, so group them by Id.
 pub fn Dimension.label(self, id: Id) -> Text {
   require id.index < @member_count()

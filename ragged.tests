@@ -43,7 +43,7 @@ test "a hierarchy may be empty, or have just one level" {
 fn Dimension.labels(self, record: Size) -> List<Text> { @path(record).map(id => @label(id)) }
 fn Dimension.origins(self, record: Size) -> List<Origin> { @path(record).map(id => @origin(id)) }
 
-fn Dimension.ancestors(self, record: Size) -> List<List<Text>> {
+fn Dimension.originals(self, record: Size) -> List<List<Text>> {
   @path(record).map(id => @stands_for(id))
 }
 
@@ -57,13 +57,13 @@ test "placeholders are marked, and say which member they're for" {
   expect dimension.path(0).map(id => dimension.is_placeholder(id)) == [false, true, false]
   expect dimension.origins(0) == [:original("DE"), :gap_above(["BER"]), :original("BER")]
   expect dimension.labels(0) == ["Germany", "(no Province: Berlin)", "Berlin"]
-  expect dimension.ancestors(0) == [["DE"], [], ["BER"]]
+  expect dimension.originals(0) == [["DE"], [], ["BER"]]
 
   expect dimension.path(1).map(id => dimension.is_placeholder(id)) == [false, true, true]
   expect dimension.origins(1) == [:original("DE"), :filler_below("DE"), :filler_below("DE")]
   expect dimension.labels(1)
     == ["Germany", "(unspecified Province: Germany)", "(unspecified City: Germany)"]
-  expect dimension.ancestors(1) == [["DE"], [], []]
+  expect dimension.originals(1) == [["DE"], [], []]
 }
 
 test "a combined member is explained by its parts, and so is a gap above it" {
@@ -77,7 +77,7 @@ test "a combined member is explained by its parts, and so is a gap above it" {
   expect dimension.origins(0)
     == [:gap_above(["North", "South"]), :combined(["North", "South"]), :original("Midway")]
   expect dimension.labels(0) == ["(no Country: North + South)", "North + South", "Midway"]
-  expect dimension.ancestors(0) == [[], ["North", "South"], ["Midway"]]
+  expect dimension.originals(0) == [[], ["North", "South"], ["Midway"]]
 }
 
 test "parents at different levels can be told apart again" {
@@ -90,7 +90,7 @@ test "parents at different levels can be told apart again" {
 
   dimension = even_out(places, members, ["Büsingen"])
   expect dimension.labels(0) == ["Germany + Switzerland", "Baden + Switzerland", "Büsingen"]
-  expect dimension.ancestors(0) == [["Germany", "Switzerland"], ["Baden"], ["Büsingen"]]
+  expect dimension.originals(0) == [["Germany", "Switzerland"], ["Baden"], ["Büsingen"]]
 }
 
 test "an original member isn't confused with a new one that has the same label" {
@@ -134,4 +134,17 @@ test "totals don't overflow" {
   amount = each(Int.max_value(), Int.min_value())
   dimension = even_out(["Country"], [member("Peru", "Country")], ["Peru", "Peru", "Peru"])
   expect dimension.totals(0, [amount; 3]).values() == [i128(amount) * 3]
+}
+
+test "a member's ancestors can be recovered without any record" {
+  members = [
+    member("Baden", "Province", ["Germany"]),
+    member("Germany", "Country"),
+    member("Switzerland", "Country"),
+    member("Büsingen", "City", ["Baden", "Switzerland"]),
+  ]
+
+  dimension = even_out(places, members, [])
+  expect ids([0, 1, 2, 3]).map(id => dimension.ancestors(id))
+    == [["Germany"], [], [], ["Baden", "Germany", "Switzerland"]]
 }

@@ -47,6 +47,7 @@ fn check_paths(input: Input, dimension: Dimension) {
       expect dimension.parent(id) == if level == 0 { none } else { path[level - 1] }
       expect dimension.stands_for(id) == ancestors
       expect dimension.is_placeholder(id) == ancestors.is_empty()
+      expect dimension.ancestors(id) == input.ancestors(key, 0, level - 1)
       check_origin(input, dimension, id, key)
     }
   }
