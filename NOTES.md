@@ -14,3 +14,14 @@
 4. A placeholder is never shared by unrelated branches.
 5. A hierarchy that's already regular comes back unchanged.
 6. Records that have the same ancestors are reported together, and not split over look-alike members.
+
+## Other rules
+- Keys and level names are compared exactly, with no trimming or folding of case. They may be empty.
+- A link that says nothing new is accepted and adds no member, as when a parent is listed twice, or a
+  city lists both its province and that province's country. Only the ancestry can be recovered, and
+  not that such a link was there.
+- A city that's in a province and also directly in another country gets a combined member at the
+  province level, so that the province's other cities don't move to that country.
+- Every original member is kept, even with no records, and has a total of 0 then.
+- The parts of a combined member are listed in the order of the input's members.
+- A hierarchy with no levels, members or records is accepted. Only the first problem found is reported.

@@ -1,3 +1,93 @@
 # ragged
-Reshapes a category hierarchy with skipped levels, early endings and multiple parents into regular
-levels whose totals add up.
+A Stet package that reshapes a category hierarchy with skipped levels, early endings and multiple
+parents into regular levels whose totals add up. It returns a fixed-depth path for each record, and
+explains every new member in terms of the old ones.
+
+Add it to a program with `stet add PATH/TO/THIS/FOLDER local/ragged`, and then:
+
+```stet
+import local/ragged { Member }
+
+fn main() {
+  levels: List<Text> = ["Country", "Province", "City"]
+  members = [
+    Member { key: "Germany", level: "Country" },
+    Member { key: "Bavaria", level: "Province", parents: ["Germany"] },
+    Member { key: "Munich", level: "City", parents: ["Bavaria"] },
+    Member { key: "Berlin", level: "City", parents: ["Germany"] },
+  ]
+
+  // There are three sales, and the last is against the whole country.
+  dimension = ragged.even_out(levels, members, ["Munich", "Berlin", "Germany"])
+  Console.print(dimension.path(1).map(id => dimension.label(id)).join(" > "))
+  for id, total in dimension.totals(1, [50, 30, 20]) {
+    Console.print("{dimension.label(id)} = {total}")
+  }
+}
+```
+```text
+Germany > (no Province: Berlin) > Berlin
+Bavaria = 50
+(no Province: Berlin) = 30
+(unspecified Province: Germany) = 20
+```
+[demo/main.stet](demo/main.stet) is a longer program, with a product that's in two categories.
+
+## What it adds
+| In the input | The new member's `origin` | Its `label` |
+|-|-|-|
+| A member skips a level, or has no parent | `:gap_above(["Berlin"])` | (no Province: Berlin) |
+| A member above the lowest level has records, or is left with no children | `:filler_below("Germany")` | (unspecified Province: Germany) |
+| A member has several parents | `:combined(["Books", "Toys"])` | Books + Toys |
+
+The first two are placeholders. Combining goes as far up as the parents' branches differ. A product
+that's in Books and Toys counts once, under Books + Toys, and not under Books. To get the old total
+for Books, add up the members whose `stands_for` has it, as the demo does.
+
+## The calls
+`even_out(levels, members, records)` takes the levels' names from the top down, the members in any
+order, and for each record the key of its member. A `Member` has a unique `key`, a `level`, and
+optionally `parents` and a `name` for labels. The call fails with a `Problem` if a level or a key is
+repeated or unknown, or a parent isn't at a higher level than its child.
+
+It returns a `Dimension`, in which levels and records are numbered from 0, and members have an `Id`.
+
+| Call | What it returns |
+|-|-|
+| `path(record)`, `member_of(record, level)` | The record's member at each level, or at one |
+| `totals(level, amounts)` | A Map from each member of the level to its total, given an Int for each record |
+| `origin(id)`, `is_placeholder(id)` | Whether a member is original or new, and what it was made from |
+| `stands_for(id)`, `ancestors(id)` | The keys of the original members that it stands for at its level, and of those above |
+| `label(id)` | A name to show. Labels can repeat, so group by Id |
+| `find(key)`, `members_at(level)`, `level(id)`, `parent(id)` | The regular hierarchy itself |
+| `levels()`, `member_count()`, `record_count()` | Its level names and sizes |
+
+An original member's `id.index` is its position in `members`. A new member's Id only means something
+in the Dimension that it came from, so to match members between runs, use their level and `origin`.
+A level, record or Id that's out of range panics, as does the wrong number of amounts.
+
+Time and memory grow with the number of ancestors that each member has. A million products with two
+million records are evened out in about half a second (test/large.stet).
+
+## What's proved
+For all input, as long as memory lasts:
+- Input is refused for the reasons above, and for no others.
+- Every record has one member at each level, and each is the child of the one before.
+- Each member's total is the sum of its own records' amounts, and every level has the same grand total.
+- Along a record's path, `stands_for` gives exactly its original member and that member's ancestors.
+  `ancestors` gives exactly the ancestors that an original member had.
+- A record has a placeholder just where it had no member or ancestor. No placeholder has two children,
+  and one at the lowest level only holds records that are against the same member.
+- Where a record has no placeholder, another shares its member exactly when they had the same
+  ancestors from that level up.
+- A regular hierarchy whose records are at the lowest level gets no new members, and keeps its links.
+
+The claims are in ragged.stet and proved.stet.
+
+## What's only tested
+- What `origin`, `label` and `find` return, which `Problem` is reported, and the order of lists and totals.
+- That every member above the lowest level ends up with a child, that no needless filler is added,
+  and that evening out a result again changes nothing.
+
+tests/rules.tests compares the package with a plain model, on every way to link six members on three
+levels, two to a level, and on random hierarchies of up to six levels.
