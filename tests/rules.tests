@@ -16,6 +16,8 @@ fn Input.is_under(self, key: Str, other: Str) -> Bool {
   key == other or @member(key).parents.any(parent => @is_under(parent, other))
 }
 
+fn Input.name(self, key: Str) -> Text { @member(key).name else key }
+
 // Returns the members from level `top` to level `bottom` that `key` is under, in the input's order.
 fn Input.ancestors(self, key: Str, top: Int, bottom: Int) -> List<Text> {
   @members
@@ -70,6 +72,36 @@ fn check_origin(input: Input, dimension: Dimension, id: Id, key: Str) {
     }
 }
 
+// Each original member is still there under its key and its name, whether or not it has records.
+fn check_originals(input: Input, dimension: Dimension) {
+  for index, member in input.members {
+    id = Id { index }
+    level = input.level(member.key)
+    expect dimension.find(member.key) == id and dimension.level(id) == level
+    expect dimension.origin(id) == :original(member.key)
+    expect dimension.stands_for(id) == [member.key]
+    expect dimension.ancestors(id) == input.ancestors(member.key, 0, level - 1)
+    if member.name is some(name) and input.members.all(other => other.key != name) {
+      expect dimension.find(name) is none
+    }
+  }
+}
+
+fn Dimension.ids(self) -> List<Id> { List.filled_by(@member_count(), index => Id { index }) }
+
+// A label says what the origin does, with names in place of keys.
+fn check_labels(input: Input, dimension: Dimension) {
+  for id in dimension.ids() {
+    level = input.levels[dimension.level(id)]
+    expect dimension.label(id) == match dimension.origin(id) {
+      :original(key) => input.name(key)
+      :combined(keys) => keys.map(key => input.name(key)).join(" + ")
+      :gap_above(keys) => "(no {level}: {keys.map(key => input.name(key)).join(" + ")})"
+      :filler_below(key) => "(unspecified {level}: {input.name(key)})"
+    }
+  }
+}
+
 fn check_sharing(input: Input, dimension: Dimension) {
   for level in 0..input.levels.size {
     identities = input.records.map(key => input.identity(key, level))
@@ -104,7 +136,7 @@ fn check_totals(input: Input, dimension: Dimension) {
 
 // The result is regular and has no needless filler, so evening it out again changes nothing.
 fn check_regular(input: Input, dimension: Dimension) {
-  ids = List.filled_by(dimension.member_count(), index => Id { index })
+  ids = dimension.ids()
   for id in ids {
     level = dimension.level(id)
     children = ids.filter(child => dimension.parent(child) == id)
@@ -135,6 +167,8 @@ fn check_regular(input: Input, dimension: Dimension) {
 fn check_rules(input: Input) {
   dimension = even_out(input.levels, input.members, input.records)
   check_paths(input, dimension)
+  check_originals(input, dimension)
+  check_labels(input, dimension)
   check_sharing(input, dimension)
   check_totals(input, dimension)
   check_regular(input, dimension)
@@ -170,12 +204,83 @@ test "the rules hold for every way to link two members on each of three levels" 
   }
 }
 
-test "the rules hold for random hierarchies" (seed: u64) {
-  var rng = random.new(seed)
+// A name may be missing, empty, the same as another, or some other member's key.
+fn random_name(edit rng: random.Rng) -> Text? {
+  match rng.below(6) {
+    0 | 1 => none
+    2 => ""
+    3 => "m{rng.below(4)}"
+    else => "Name {rng.below(9)}"
+  }
+}
+
+// The members and their parents come in no particular order, and a parent may be listed twice.
+fn random_input(edit rng: random.Rng) -> Input {
   depth = 1 + rng.below(6)
   levels = List.filled_by(1 + rng.below(14), _ => rng.below(depth))
   sparseness = 2 + rng.below(5)
   var input = input_of(depth, levels, () => rng.below(sparseness) == 0)
   input.records = List.filled_by(rng.below(12), _ => "m{rng.below(levels.size)}")
-  check_rules(input)
+  for edit member in input.members {
+    member.name = random_name(edit rng)
+    if rng.below(4) == 0 and member.parents.first() is some(key) { member.parents.push(key) }
+  }
+
+  input.shuffled(edit rng)
+}
+
+// Returns the same hierarchy, with its members and each one's parents in another order.
+fn Input.shuffled(self, edit rng: random.Rng) -> Input {
+  var members = copy @members
+  rng.shuffle(edit members)
+  for edit member in members { rng.shuffle(edit member.parents) }
+  Input { ..self, members }
+}
+
+test "the rules hold for random hierarchies" (seed: u64) {
+  var rng = random.new(seed)
+  check_rules(random_input(edit rng))
+}
+
+// Every member above the lowest level has one to three children, and the records are at the bottom.
+fn random_regular_input(edit rng: random.Rng) -> Input {
+  levels = List.filled_by(1 + rng.below(3), level => "L{level}")
+  var members = List<Member>(), parent_lists: List<List<Text>> = [[]]
+  for level in levels {
+    first = members.size
+    for parents in parent_lists {
+      for _ in 0..1 + rng.below(3) {
+        members.push(Member { key: "m{members.size}", level, parents, name: random_name(edit rng) })
+      }
+    }
+
+    parent_lists = members[first..].map(member => [member.key])
+  }
+
+  records = List.filled_by(rng.below(6), _ => parent_lists[rng.below(parent_lists.size)][0])
+  Input { levels, members, records }.shuffled(edit rng)
+}
+
+test "a caller can read a regular hierarchy back, with its keys, names and links" (seed: u64) {
+  var rng = random.new(seed)
+  input = random_regular_input(edit rng)
+  dimension = even_out(input.levels, input.members, input.records)
+  members = dimension.ids().map(id => Member {
+    key: dimension.key(id),
+    level: dimension.levels()[dimension.level(id)],
+    parents: if dimension.parent(id) is some(parent) { [dimension.key(parent)] } else { [] },
+    name: dimension.label(id),
+  })
+
+  expect members == input.members.map(member => Member { ..member, name: input.name(member.key) })
+
+  lowest = input.levels.size - 1
+  for record, key in input.records {
+    expect dimension.key(dimension.member_of(record, lowest)) == key
+  }
+}
+
+fn Dimension.key(self, id: Id) -> Text {
+  :original(key) = @origin(id) else panic("{@label(id)} is a new member")
+  key
 }
