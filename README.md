@@ -63,8 +63,13 @@ It returns a `Dimension`, in which levels and records are numbered from 0, and m
 | `levels()`, `member_count()`, `record_count()` | Its level names and sizes |
 
 An original member's `id.index` is its position in `members`. A new member's Id only means something
-in the Dimension that it came from, so to match members between runs, use their level and `origin`.
-A level, record or Id that's out of range panics, as does the wrong number of amounts.
+in the Dimension that it came from. A level, record or Id that's out of range panics, as does the
+wrong number of amounts.
+
+To match members between runs on the same hierarchy, use their level and `origin`, **with the origin's
+keys sorted.** Keys and labels follow the order of `members`, so one run can have
+`:combined(["Books", "Toys"])` where another has `:combined(["Toys", "Books"])`. If the records differ,
+a `:filler_below` may be in just one run. If the levels or links differ, a match may have other ancestors.
 
 Time and memory grow with the number of ancestors that each member has. A million products with two
 million records are evened out in about half a second (test/large.stet).
@@ -88,6 +93,7 @@ The claims are in ragged.stet and proved.stet.
 - What `origin`, `label` and `find` return, which `Problem` is reported, and the order of lists and totals.
 - That every member above the lowest level ends up with a child, that no needless filler is added,
   and that evening out a result again changes nothing.
+- That members match between runs.
 
 tests/rules.tests compares the package with a plain model, on every way to link six members on three
 levels, two to a level, and on random hierarchies of up to six levels.

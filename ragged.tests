@@ -80,6 +80,20 @@ test "a combined member is explained by its parts, and so is a gap above it" {
   expect dimension.originals(0) == [[], ["North", "South"], ["Midway"]]
 }
 
+test "an origin's keys and a label's names follow the order of the input's members" {
+  books = member("Books", "Province")
+  toys = member("Toys", "Province")
+  both = member("Pop-up book", "City", each(["Books", "Toys"], ["Toys", "Books"]))
+
+  first = even_out(places, [books, toys, both], ["Pop-up book"])
+  expect first.origins(0)[..2] == [:gap_above(["Books", "Toys"]), :combined(["Books", "Toys"])]
+  expect first.labels(0)[1] == "Books + Toys"
+
+  second = even_out(places, [toys, books, both], ["Pop-up book"])
+  expect second.origins(0)[..2] == [:gap_above(["Toys", "Books"]), :combined(["Toys", "Books"])]
+  expect second.labels(0)[1] == "Toys + Books"
+}
+
 test "parents at different levels can be told apart again" {
   members = [
     member("Baden", "Province", ["Germany"]),

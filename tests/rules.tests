@@ -1,7 +1,7 @@
 // Checks the rules in NOTES.md on many hierarchies, as a user of the package would see them. The
 // model works on the input's keys, and calls nothing of the package's.
 
-import ragged { Dimension, Id, Member, even_out }
+import ragged { Dimension, Id, Member, Origin, even_out }
 import random
 
 data Input { levels: List<Text>, members: List<Member>, records: List<Text> }
@@ -283,4 +283,66 @@ test "a caller can read a regular hierarchy back, with its keys, names and links
 fn Dimension.key(self, id: Id) -> Text {
   :original(key) = @origin(id) else panic("{@label(id)} is a new member")
   key
+}
+
+// What README.md says to match members by between runs.
+fn Dimension.signature(self, id: Id) -> (Size, Origin) {
+  origin: Origin = match @origin(id) {
+    :combined(keys) => :combined(keys.sorted())
+    :gap_above(keys) => :gap_above(keys.sorted())
+    :original(key) => :original(key)
+    :filler_below(key) => :filler_below(key)
+  }
+
+  (@level(id), origin)
+}
+
+// Returns each member of `first` that has a match in `second`, with that match.
+fn match_members(first: Dimension, second: Dimension) -> Map<Id, Id> {
+  var matches = Map<Id, Id>()
+  for id in first.ids() {
+    found = second.ids().filter(other => second.signature(other) == first.signature(id))
+    expect found.size <= 1
+    if found is [other] { matches[id] = other }
+  }
+
+  for id, other in matches {
+    expect first.stands_for(id).sorted() == second.stands_for(other).sorted()
+    expect first.ancestors(id).sorted() == second.ancestors(other).sorted()
+    expect first.parent(id).map(parent => matches[parent]) == second.parent(other)
+  }
+
+  matches
+}
+
+test "members, parents and records in another order give matching members" (seed: u64) {
+  var rng = random.new(seed)
+  input = random_input(edit rng)
+  first = even_out(input.levels, input.members, input.records)
+  second = even_out(input.levels, input.shuffled(edit rng).members, input.records.reversed())
+  matches = match_members(first, second)
+  expect matches.size == first.member_count() and matches.size == second.member_count()
+
+  count = input.records.size
+  for record in 0..count {
+    expect first.path(record).map(id => matches[id]) == second.path(count - 1 - record)
+  }
+
+  amounts = List.filled_by(count, record => 1 << record)
+  for level in 0..input.levels.size {
+    totals = second.totals(level, amounts.reversed())
+    expect first.totals(level, amounts).all((id, total) => totals[matches[id]] == total)
+  }
+}
+
+test "other records only add or remove fillers" (seed: u64) {
+  var rng = random.new(seed)
+  input = random_input(edit rng)
+  first = even_out(input.levels, input.members, input.records)
+  second = even_out(input.levels, input.shuffled(edit rng).members, [])
+  matches = match_members(first, second)
+  expect matches.size == second.member_count()
+  for id in first.ids().filter(id => not matches.has(id)) {
+    expect first.origin(id) is :filler_below(key) and input.records.has(key)
+  }
 }
