@@ -78,6 +78,8 @@ million records are evened out in about half a second (test/large.stet).
 For all input, as long as memory lasts:
 - Input is refused for the reasons above, and for no others.
 - Every record has one member at each level, and each is the child of the one before.
+- `find` gives the member that has a key, or none if there's no such member. A record's path goes
+  through the very member that it's against.
 - Each member's total is the sum of its own records' amounts, and every level has the same grand total.
 - Along a record's path, `stands_for` gives exactly its original member and that member's ancestors.
   `ancestors` gives exactly the ancestors that an original member had.
@@ -90,7 +92,7 @@ For all input, as long as memory lasts:
 The claims are in ragged.stet and proved.stet.
 
 ## What's only tested
-- What `origin`, `label` and `find` return, which `Problem` is reported, and the order of lists and totals.
+- What `origin` and `label` return, which `Problem` is reported, and the order of lists and totals.
 - That every member above the lowest level ends up with a child, that no needless filler is added,
   and that evening out a result again changes nothing.
 - That members match between runs.

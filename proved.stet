@@ -1,7 +1,7 @@
 // The rules that take several calls to state. Each holds for any Dimension, and `even_out` claims
 // that a Dimension holds the input that it was made from.
 
-import ./ragged { Dimension, Id }
+import ./ragged { Dimension, Id, Member }
 
 // A record has one member at each level, and each of those is inside the one above it.
 pub proof fn a_path_has_one_member_at_each_level(dimension: Dimension, record: Size, level: Size) {
@@ -16,6 +16,37 @@ pub proof fn a_path_has_one_member_at_each_level(dimension: Dimension, record: S
   } else {
     dimension.parent(id) == dimension.member_of(record, level - 1)
   }
+}
+
+// Each of the input's keys finds its member, at the level that it was given, and no other key finds
+// anything.
+pub proof fn members_are_found(
+  dimension: Dimension,
+  levels: [Text],
+  members: [Member],
+  records: [Text],
+  key: Text,
+) {
+  require dimension.is_made_from(levels, members, records)
+  claim (dimension.find(key) is none) == every member in members { member.key != key }
+  claim every index, member in members {
+    if member.key == key {
+      dimension.find(key) == Id { index } and levels[dimension.level(Id { index })] == member.level
+    }
+  }
+}
+
+// A record's path goes through the very member that it's against, and not a new one like it.
+pub proof fn a_path_goes_through_its_member(
+  dimension: Dimension,
+  levels: [Text],
+  members: [Member],
+  records: [Text],
+  record: Size,
+) {
+  require dimension.is_made_from(levels, members, records), record < records.size
+  claim dimension.find(records[record]) is some(id)
+    and dimension.member_of(record, dimension.level(id)) == id
 }
 
 // No ancestor is lost, and none is made up.

@@ -137,6 +137,11 @@ pub fn Dimension.totals(self, level: Size, amounts: [Int]) -> Map<Id, i128> {
 
 // Returns the original member that has this key.
 pub fn Dimension.find(self, key: Str) -> Id? {
+  spec given = @tree.ancestry.hierarchy
+  claim every id: Id {
+    (result == id) == (id.index < given.members.size and given.members[id.index].key == key)
+  }
+
   Id { index: try @tree.ancestry.hierarchy.find(key) }
 }
 
