@@ -80,6 +80,8 @@ For all input, as long as memory lasts:
 - Every record has one member at each level, and each is the child of the one before.
 - `find` gives the member that has a key, or none if there's no such member. A record's path goes
   through the very member that it's against.
+- The result is regular: every member below the top has a parent on the level just above it, and every
+  member above the lowest level has a child.
 - Each member's total is the sum of its own records' amounts, and every level has the same grand total.
 - Along a record's path, `stands_for` gives exactly its original member and that member's ancestors.
   `ancestors` gives exactly the ancestors that an original member had.
@@ -93,8 +95,7 @@ The claims are in ragged.stet and proved.stet.
 
 ## What's only tested
 - What `origin` and `label` return, which `Problem` is reported, and the order of lists and totals.
-- That every member above the lowest level ends up with a child, that no needless filler is added,
-  and that evening out a result again changes nothing.
+- That no needless filler is added, and that evening out a result again changes nothing.
 - That members match between runs.
 
 tests/rules.tests compares the package with a plain model, on every way to link six members on three

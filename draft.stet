@@ -2,7 +2,7 @@
 
 import ./ancestry { Ancestry, belongs_to, is_ascending }
 import ./hierarchy { Hierarchy }
-import ./node { Node, agree, are_distinct, are_sound, is_linked, suits }
+import ./node { Node, agree, are_continued, are_distinct, are_sound, is_linked, leads_down, suits }
 
 // A tree in which some of the original members may not have been given their parent yet.
 pub type Draft {
@@ -61,6 +61,7 @@ spec fn Draft.extends(self, earlier: Draft) -> Bool {
 pub fn Draft.new(take ancestry: Ancestry) -> Draft {
   claim identical(result.ancestry, old ancestry)
   claim result.nodes.size == result.ancestry.hierarchy.members.size
+  claim every node in result.nodes { node.parent is none }
 
   var nodes = List<Node>(), reusable = Map<(Size, List<Size>), Size>()
   for member, entry in ancestry.hierarchy.members {
@@ -82,8 +83,9 @@ pub fn Draft.new(take ancestry: Ancestry) -> Draft {
 // Gives an original member its one parent, and adds any nodes that are missing above it.
 pub fn Draft.link(edit self, member: Size) {
   proved require member < @ancestry.hierarchy.members.size
+  proved require @nodes[member].parent is none and @is_complete()
   claim identical(@ancestry, old @ancestry) and @nodes.size >= old @nodes.size
-  claim is_linked(@nodes[member])
+  claim is_linked(@nodes[member]) and @is_complete()
   spec entry = old @ancestry.hierarchy.members[member]
   claim if @ancestry.hierarchy.is_plainly_linked(entry) {
     @nodes.size == old @nodes.size and @nodes[member].parent == entry.parents.first()
@@ -96,11 +98,29 @@ pub fn Draft.link(edit self, member: Size) {
   for level in first_missing..@nodes[member].level {
     // The path is in place down to `parent`, and none of the nodes that it still needs exists yet.
     invariant @can_continue(member, level, parent) and @lacks_nodes(member, level)
+    invariant @nodes[member].parent is none
+    invariant if level == first_missing {
+      @is_complete()
+    } else {
+      parent == @nodes.size - 1 and @awaits_child(member)
+    }
 
     parent = @add_above(member, level, parent)
   }
 
   @nodes[member].parent = parent
+}
+
+// No new node is still waiting for its child.
+pub spec fn Draft.is_complete(self) -> Bool {
+  are_continued(@ancestry.hierarchy, @nodes, @nodes.size)
+}
+
+// Just the last node, which was made for the member, is still waiting for its child.
+spec fn Draft.awaits_child(self, member: Size) -> Bool {
+  @nodes.size > @ancestry.hierarchy.members.size
+    and @nodes[@nodes.size - 1].source == member
+    and are_continued(@ancestry.hierarchy, @nodes, @nodes.size - 1)
 }
 
 // The next node on the member's path, which is at `level`, can have this parent.
@@ -157,6 +177,8 @@ fn Draft.add_above(edit self, member: Size, level: Size, parent: Size?) -> Size 
   proved require @lacks_nodes(member, level)
   claim @extends(old self) and @can_continue(member, level + 1, result)
   claim @lacks_nodes(member, level + 1)
+  claim result == old @nodes.size and @nodes.size == result + 1
+  claim @nodes[result].source == member and @nodes[result].parent == parent
 
   added = @nodes.size
   if @ancestry.at_level(member, level).is_empty() {
@@ -174,13 +196,22 @@ fn Draft.add_above(edit self, member: Size, level: Size, parent: Size?) -> Size 
 // Continues a member down to the lowest level, and returns the node that it ends at.
 pub fn Draft.extend_down(edit self, member: Size) -> Size {
   proved require member < @ancestry.hierarchy.members.size
-  claim @extends(old self)
-  claim @is_leaf_of(member, result)
+  proved require @is_complete()
+  claim @extends(old self) and @is_complete()
+  claim @is_leaf_of(member, result) and leads_down(@ancestry.hierarchy, @nodes, member)
   claim @nodes.size == old @nodes.size + @ancestry.hierarchy.levels.size - 1 - @nodes[member].level
 
   var last = member
   for level in @nodes[member].level + 1..@ancestry.hierarchy.levels.size {
     invariant @can_continue(member, level, last) and @nodes[last].source == member
+    invariant if level == @nodes[member].level + 1 {
+      last == member and @is_complete() and @nodes.size == old @nodes.size
+    } else {
+      last == @nodes.size - 1
+        and @awaits_child(member)
+        and @nodes.size > old @nodes.size
+        and @nodes[old @nodes.size].parent == member
+    }
 
     @nodes.push(Node { kind: :filler, level, parent: last, source: member })
     last = @nodes.size - 1

@@ -72,6 +72,39 @@ pub spec fn are_sound(hierarchy: Hierarchy, nodes: [Node]) -> Bool {
     }
 }
 
+// The number of a new node's first child, which is the next node or the member that it was made
+// for.
+pub spec fn first_child(hierarchy: Hierarchy, id: Int, node: Node) -> Int {
+  require node.source < hierarchy.members.size
+
+  if node.level + 1 == hierarchy.members[node.source].level { node.source } else { id + 1 }
+}
+
+// A new node above the lowest level has been given its first child.
+pub spec fn is_continued(hierarchy: Hierarchy, nodes: [Node], id: Int) -> Bool {
+  require 0 <= id < nodes.size and nodes[id].source < hierarchy.members.size
+
+  node = nodes[id]
+  child = first_child(hierarchy, id, node)
+  node.kind is :original
+    or node.level + 1 == hierarchy.levels.size
+    or (child < nodes.size and nodes[child].parent == id and nodes[child].source == node.source)
+}
+
+// Each of the first `count` nodes is continued.
+pub spec fn are_continued(hierarchy: Hierarchy, nodes: [Node], count: Int) -> Bool {
+  count <= nodes.size and every id in 0..count {
+    nodes[id].source < hierarchy.members.size and is_continued(hierarchy, nodes, id)
+  }
+}
+
+// The node is at the lowest level, or has a child.
+pub spec fn leads_down(hierarchy: Hierarchy, nodes: [Node], id: Int) -> Bool {
+  require 0 <= id < nodes.size
+
+  nodes[id].level + 1 == hierarchy.levels.size or any child in nodes { child.parent == id }
+}
+
 pub spec fn is_linked(node: Node) -> Bool { node.level == 0 or node.parent is not none }
 
 // There are no new nodes, and the first `count` members have the parents that they came with.

@@ -18,6 +18,23 @@ pub proof fn a_path_has_one_member_at_each_level(dimension: Dimension, record: S
   }
 }
 
+// The result is regular, with or without records: no member skips a level, and no branch ends
+// early.
+pub proof fn the_result_is_regular(dimension: Dimension, id: Id) {
+  require id.index < dimension.member_count()
+
+  spec level = dimension.level(id)
+  claim level < dimension.levels().size
+  claim if dimension.parent(id) is some(parent) {
+    parent.index < dimension.member_count() and dimension.level(parent) + 1 == level
+  } else {
+    level == 0
+  }
+
+  claim level + 1 == dimension.levels().size
+    or any index in 0..dimension.member_count() { dimension.parent(Id { index }) == id }
+}
+
 // Each of the input's keys finds its member, at the level that it was given, and no other key finds
 // anything.
 pub proof fn members_are_found(

@@ -2,7 +2,9 @@
 
 import ./ancestry { Ancestry }
 import ./draft { Draft }
-import ./node { Node, agree, are_distinct, are_sound, are_unchanged, is_linked }
+import ./node {
+  Node, agree, are_continued, are_distinct, are_sound, are_unchanged, is_linked, leads_down,
+}
 
 pub type Tree {
   pub readonly ancestry: Ancestry,
@@ -14,6 +16,10 @@ pub type Tree {
   claim are_sound(@ancestry.hierarchy, @nodes)
   claim are_distinct(@ancestry.hierarchy, @nodes)
   claim every node in @nodes { is_linked(node) }
+  claim are_continued(@ancestry.hierarchy, @nodes, @nodes.size)
+  claim every member in 0..@ancestry.hierarchy.members.size {
+    leads_down(@ancestry.hierarchy, @nodes, member)
+  }
   claim every leaf in @leaves {
     leaf < @nodes.size
       and @nodes[leaf].level + 1 == @ancestry.hierarchy.levels.size
@@ -35,6 +41,8 @@ pub fn Tree.new(take ancestry: Ancestry, records: [Size]) -> Tree {
   var draft = Draft(ancestry)
   for member in 0..member_count {
     invariant every id in 0..member { is_linked(draft.nodes[id]) }
+    invariant every id in member..member_count { draft.nodes[id].parent is none }
+    invariant draft.is_complete()
     invariant if hierarchy.is_regular(records) { are_unchanged(hierarchy, draft.nodes, member) }
 
     draft.link(member)
@@ -46,6 +54,11 @@ pub fn Tree.new(take ancestry: Ancestry, records: [Size]) -> Tree {
     invariant every id in 0..member_count { is_linked(draft.nodes[id]) }
     invariant if hierarchy.is_regular(records) {
       are_unchanged(hierarchy, draft.nodes, member_count)
+    }
+
+    invariant draft.is_complete()
+    invariant every id in 0..member_count {
+      if id < member or not ends[id] { leads_down(hierarchy, draft.nodes, id) }
     }
 
     invariant leaf_of.size == member
