@@ -89,12 +89,14 @@ For all input, as long as memory lasts:
   and one at the lowest level only holds records that are against the same member.
 - Where a record has no placeholder, another shares its member exactly when they had the same
   ancestors from that level up.
-- A regular hierarchy whose records are at the lowest level gets no new members, and keeps its links.
+- A regular hierarchy whose records are at the lowest level gets no new members, and keeps its keys,
+  names and links. In any hierarchy, an original member's `origin` and `stands_for` give just its key, and
+  its `label` is its name, or its key if it has none.
 
 The claims are in ragged.stet and proved.stet.
 
 ## What's only tested
-- What `origin` and `label` return, which `Problem` is reported, and the order of lists and totals.
+- What `origin` and `label` return for a new member, which `Problem` is reported, and the order of lists and totals.
 - That no needless filler is added, and that evening out a result again changes nothing.
 - That members match between runs.
 

@@ -16,6 +16,56 @@ pub spec fn belongs_to(hierarchy: Hierarchy, member: Int, other: Int) -> Bool {
     or any parent in hierarchy.members[member].parents { belongs_to(hierarchy, parent, other) }
 }
 
+pub proof fn belonging_is_transitive(hierarchy: Hierarchy, member: Size, middle: Size) {
+  require member < hierarchy.members.size, belongs_to(hierarchy, member, middle)
+  decreases hierarchy.members[member].level
+  claim every other: Size {
+    if belongs_to(hierarchy, middle, other) { belongs_to(hierarchy, member, other) }
+  }
+
+  parents = hierarchy.members[member].parents
+  if member != middle
+      and parents.first_where(parent => belongs_to(hierarchy, parent, middle)) is some(parent) {
+    belonging_is_transitive(hierarchy, parent, middle)
+  }
+}
+
+// The way up to an ancestor ends with a link to it.
+proof fn has_last_link(hierarchy: Hierarchy, member: Size, ancestor: Size) {
+  require member < hierarchy.members.size,
+    member != ancestor,
+    belongs_to(hierarchy, member, ancestor)
+  decreases hierarchy.members[member].level
+  claim any child: Size {
+    belongs_to(hierarchy, member, child) and hierarchy.members[child].parents.has(ancestor)
+  }
+
+  parents = hierarchy.members[member].parents
+  if parents.first_where(parent => belongs_to(hierarchy, parent, ancestor)) is some(parent) {
+    prove belongs_to(hierarchy, member, member)
+    if parent != ancestor {
+      has_last_link(hierarchy, parent, ancestor)
+      belonging_is_transitive(hierarchy, member, parent)
+    }
+  }
+}
+
+// `other` is in the part of a member's lineage that's at `level` or above it.
+pub spec fn is_in_lineage(hierarchy: Hierarchy, member: Size, level: Int, other: Size) -> Bool {
+  member < hierarchy.members.size
+    and belongs_to(hierarchy, member, other)
+    and hierarchy.members[other].level <= level
+}
+
+// `part` is in that part of the lineage, and nothing else there is under it.
+pub spec fn is_most_specific(hierarchy: Hierarchy, member: Size, level: Int, part: Size) -> Bool {
+  is_in_lineage(hierarchy, member, level, part) and every other: Size {
+    if is_in_lineage(hierarchy, member, level, other) and belongs_to(hierarchy, other, part) {
+      other == part
+    }
+  }
+}
+
 pub type Ancestry { pub readonly hierarchy: Hierarchy, lineages: List<List<Size>> }
   claim @lineages.size == @hierarchy.members.size
   claim every member, lineage in @lineages { is_lineage(@hierarchy, member, lineage) }
@@ -96,6 +146,8 @@ pub fn Ancestry.at_level(self, member: Size, level: Size) -> List<Size> {
       == (belongs_to(@hierarchy, member, other) and @hierarchy.members[other].level == level)
   }
 
+  claim if level == @hierarchy.members[member].level { result == [member] }
+
   @lineages[member].filter(other => @hierarchy.members[other].level == level)
 }
 
@@ -103,9 +155,35 @@ pub fn Ancestry.at_level(self, member: Size, level: Size) -> List<Size> {
 // member that's a parent of another.
 pub fn Ancestry.most_specific(self, member: Size, level: Size) -> List<Size> {
   proved require member < @hierarchy.members.size
+  claim is_ascending(result)
+  claim every part: Size {
+    result.has(part) == is_most_specific(@hierarchy, member, level, part)
+  }
 
   lineage = @down_to(member, level)
   var implied = Set<Size>()
-  for other in lineage { implied.extend(@hierarchy.members[other].parents) }
+  for at, other in lineage {
+    invariant every parent: Size {
+      implied.has(parent) == any i in 0..at { @hierarchy.members[lineage[i]].parents.has(parent) }
+    }
+
+    implied.extend(@hierarchy.members[other].parents)
+  }
+
+  prove every other in lineage {
+    every part: Size {
+      if part != other and belongs_to(@hierarchy, other, part) { implied.has(part) }
+    }
+  } by {
+    has_last_link(@hierarchy, other, part)
+    belonging_is_transitive(@hierarchy, member, other)
+  }
+
+  prove every other in lineage {
+    every parent in @hierarchy.members[other].parents {
+      belongs_to(@hierarchy, parent, parent) and belongs_to(@hierarchy, other, parent)
+    }
+  }
+
   lineage.filter(other => not implied.has(other))
 }

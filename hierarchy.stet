@@ -152,13 +152,14 @@ spec fn is_above(levels: [Text], upper: Str, lower: Str) -> Bool {
   }
 }
 
-// This has the same levels, members and links as the input, in the same order.
+// This has the same levels, members, names and links as the input, in the same order.
 pub spec fn Hierarchy.describes(self, levels: [Text], members: [Member]) -> Bool {
   @levels.size == levels.size
     and (every at, level in levels { @levels[at] == level })
     and @members.size == members.size
     and every at, entry in @members {
       entry.key == members[at].key
+        and entry.name == (members[at].name else members[at].key)
         and levels[entry.level] == members[at].level
         and entry.parents.size == members[at].parents.size
         and every i, parent in entry.parents { @members[parent].key == members[at].parents[i] }

@@ -4,7 +4,7 @@
 // the same node if they have the same ancestors from there up, and a member's several parents
 // become one node. Where a lineage has nothing at some level, a placeholder takes that place.
 
-import ./ancestry { belongs_to }
+import ./ancestry { belongs_to, is_most_specific }
 import ./hierarchy { Hierarchy }
 
 // A gap is a placeholder above a member, and a filler is one below it.
@@ -29,6 +29,31 @@ pub spec fn reaches(hierarchy: Hierarchy, member: Size, level: Int) -> Bool {
   member < hierarchy.members.size and any other: Size {
     belongs_to(hierarchy, member, other) and hierarchy.members[other].level == level
   }
+}
+
+// The first level from `level` down at which a member's lineage has something, or else its own.
+pub spec fn next_reached(hierarchy: Hierarchy, member: Size, level: Int) -> Int {
+  require member < hierarchy.members.size
+  decreases hierarchy.members[member].level - level
+  claim min(level, hierarchy.members[member].level) <= result <= hierarchy.members[member].level
+  claim reaches(hierarchy, member, result)
+  claim every skipped in level..result { not reaches(hierarchy, member, skipped) }
+
+  own = hierarchy.members[member].level
+  if level >= own {
+    prove belongs_to(hierarchy, member, member)
+    own
+  } else if reaches(hierarchy, member, level) {
+    level
+  } else {
+    next_reached(hierarchy, member, level + 1)
+  }
+}
+
+// `part` is one of the original members that explain what's at `level` on a member's path.
+pub spec fn is_part(hierarchy: Hierarchy, member: Size, level: Int, part: Size) -> Bool {
+  member < hierarchy.members.size
+    and is_most_specific(hierarchy, member, next_reached(hierarchy, member, level), part)
 }
 
 // The node numbered `id` is what its kind says that it is.

@@ -53,6 +53,22 @@ pub proof fn members_are_found(
   }
 }
 
+// In any hierarchy, regular or not, an original member keeps its key and its name.
+pub proof fn members_keep_their_keys_and_names(
+  dimension: Dimension,
+  levels: [Text],
+  members: [Member],
+  records: [Text],
+  id: Id,
+) {
+  require dimension.is_made_from(levels, members, records), id.index < members.size
+
+  spec member = members[id.index]
+  claim dimension.origin(id) == :original(member.key)
+  claim dimension.stands_for(id) == [member.key]
+  claim dimension.label(id) == (member.name else member.key)
+}
+
 // A record's path goes through the very member that it's against, and not a new one like it.
 pub proof fn a_path_goes_through_its_member(
   dimension: Dimension,

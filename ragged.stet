@@ -43,11 +43,13 @@ pub fn even_out(levels: [Text], members: [Member], records: [Text]) -> Dimension
 
   claim if succeeds { result.is_made_from(levels, members, records) }
 
-  // A hierarchy that's already regular gets no new members, and keeps its links.
+  // A hierarchy that's already regular gets no new members, and keeps its keys, names and links.
   claim if succeeds and result.was_regular() {
     result.member_count() == members.size and every at, member in members {
       id = Id { index: at }
-      levels[result.level(id)] == member.level
+      result.origin(id) == :original(member.key)
+        and result.label(id) == (member.name else member.key)
+        and levels[result.level(id)] == member.level
         and if result.parent(id) is some(parent) {
           member.parents is [key] and key == members[parent.index].key
         } else {
@@ -225,6 +227,10 @@ pub fn Dimension.ancestors(self, id: Id) -> List<Text> {
 pub fn Dimension.label(self, id: Id) -> Text {
   require id.index < @member_count()
 
+  // An original member keeps its name.
+  spec given = @tree.ancestry.hierarchy
+  claim if id.index < given.members.size { result == given.members[id.index].name }
+
   node = @tree.nodes[id.index]
   names = @tree.parts(id.index).map(part => @entry(part).name).join(" + ")
   match node.kind {
@@ -287,7 +293,7 @@ pub spec fn Dimension.had_same_ancestors(self, a: Size, b: Size, level: Size) ->
   agree(@tree.ancestry.hierarchy, @recorded(a), @recorded(b), level)
 }
 
-// This holds the input's levels, members, links and records.
+// This holds the input's levels, members, names, links and records.
 pub spec fn Dimension.is_made_from(
   self,
   levels: [Text],

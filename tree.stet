@@ -1,9 +1,10 @@
 // The evened-out hierarchy, in which every node has one parent on the level just above it.
 
-import ./ancestry { Ancestry }
+import ./ancestry { Ancestry, is_ascending }
 import ./draft { Draft }
 import ./node {
-  Node, agree, are_continued, are_distinct, are_sound, are_unchanged, is_linked, leads_down,
+  Node, agree, are_continued, are_distinct, are_sound, are_unchanged, is_linked, is_part,
+  next_reached, leads_down,
 }
 
 pub type Tree {
@@ -135,11 +136,21 @@ pub fn Tree.climb(self, last: Size, level: Size) -> Size {
 pub fn Tree.parts(self, id: Size) -> List<Size> {
   proved require id < @nodes.size
   claim every part in result { part < @ancestry.hierarchy.members.size }
+  claim is_ascending(result)
+  claim every part: Size {
+    result.has(part) == is_part(@ancestry.hierarchy, @nodes[id].source, @nodes[id].level, part)
+  }
+
+  claim if @nodes[id].kind is :original | :filler { result == [@nodes[id].source] }
 
   node = @nodes[id]
   var level = node.level
   if node.kind is :gap {
     while level < @nodes[node.source].level and @ancestry.at_level(node.source, level).is_empty() {
+      invariant level <= @nodes[node.source].level
+      invariant next_reached(@ancestry.hierarchy, node.source, level)
+        == next_reached(@ancestry.hierarchy, node.source, node.level)
+
       level += 1
     }
   }
