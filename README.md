@@ -85,6 +85,12 @@ For all input, as long as memory lasts:
 - Each member's total is the sum of its own records' amounts, and every level has the same grand total.
 - Along a record's path, `stands_for` gives exactly its original member and that member's ancestors.
   `ancestors` gives exactly the ancestors that an original member had.
+- For any member, `stands_for` and `ancestors` give exactly the keys in its `origin` and their ancestors
+  in the input, at its level and above it. No key in an origin is an ancestor of another. `ancestors` also
+  gives exactly what the member's parent stands for or is under.
+- An origin is `:original(key)` just for the member that `find(key)` gives, and is a gap or a filler just
+  when `is_placeholder` is true. A gap lists the same keys as its child, and a filler names the original
+  member that it continues.
 - A record has a placeholder just where it had no member or ancestor. No placeholder has two children,
   and one at the lowest level only holds records that are against the same member.
 - Where a record has no placeholder, another shares its member exactly when they had the same
@@ -96,7 +102,7 @@ For all input, as long as memory lasts:
 The claims are in ragged.stet and proved.stet.
 
 ## What's only tested
-- What `origin` and `label` return for a new member, which `Problem` is reported, and the order of lists and totals.
+- What `label` returns for a new member, which `Problem` is reported, and the order of lists and totals.
 - That no needless filler is added, and that evening out a result again changes nothing.
 - That members match between runs.
 

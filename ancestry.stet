@@ -1,6 +1,8 @@
 // Works out what each member belongs to, directly or not. A member's *lineage* is the member and
 // all of its ancestors.
 
+part proofs/ancestry
+
 import ./hierarchy { Hierarchy }
 
 // Following links upward from `member` can lead to `other`. A member belongs to itself.
@@ -14,40 +16,6 @@ pub spec fn belongs_to(hierarchy: Hierarchy, member: Int, other: Int) -> Bool {
 
   member == other
     or any parent in hierarchy.members[member].parents { belongs_to(hierarchy, parent, other) }
-}
-
-pub proof fn belonging_is_transitive(hierarchy: Hierarchy, member: Size, middle: Size) {
-  require member < hierarchy.members.size, belongs_to(hierarchy, member, middle)
-  decreases hierarchy.members[member].level
-  claim every other: Size {
-    if belongs_to(hierarchy, middle, other) { belongs_to(hierarchy, member, other) }
-  }
-
-  parents = hierarchy.members[member].parents
-  if member != middle
-      and parents.first_where(parent => belongs_to(hierarchy, parent, middle)) is some(parent) {
-    belonging_is_transitive(hierarchy, parent, middle)
-  }
-}
-
-// The way up to an ancestor ends with a link to it.
-proof fn has_last_link(hierarchy: Hierarchy, member: Size, ancestor: Size) {
-  require member < hierarchy.members.size,
-    member != ancestor,
-    belongs_to(hierarchy, member, ancestor)
-  decreases hierarchy.members[member].level
-  claim any child: Size {
-    belongs_to(hierarchy, member, child) and hierarchy.members[child].parents.has(ancestor)
-  }
-
-  parents = hierarchy.members[member].parents
-  if parents.first_where(parent => belongs_to(hierarchy, parent, ancestor)) is some(parent) {
-    prove belongs_to(hierarchy, member, member)
-    if parent != ancestor {
-      has_last_link(hierarchy, parent, ancestor)
-      belonging_is_transitive(hierarchy, member, parent)
-    }
-  }
 }
 
 // `other` is in the part of a member's lineage that's at `level` or above it.

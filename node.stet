@@ -4,7 +4,11 @@
 // the same node if they have the same ancestors from there up, and a member's several parents
 // become one node. Where a lineage has nothing at some level, a placeholder takes that place.
 
-import ./ancestry { belongs_to, is_most_specific }
+part proofs/node
+
+import ./ancestry {
+  belonging_is_transitive, belongs_to, is_most_specific, most_specific_implies_the_rest,
+}
 import ./hierarchy { Hierarchy }
 
 // A gap is a placeholder above a member, and a filler is one below it.

@@ -1,7 +1,7 @@
 // The rules that take several calls to state. Each holds for any Dimension, and `even_out` claims
 // that a Dimension holds the input that it was made from.
 
-import ./ragged { Dimension, Id, Member }
+import ./ragged { Dimension, Id, Member, parts_say_what_holds_a_member }
 
 // A record has one member at each level, and each of those is inside the one above it.
 pub proof fn a_path_has_one_member_at_each_level(dimension: Dimension, record: Size, level: Size) {
@@ -87,6 +87,64 @@ pub proof fn ancestors_are_recoverable(dimension: Dimension, record: Size, level
   require record < dimension.record_count(), level < dimension.levels().size
   claim dimension.stands_for(dimension.member_of(record, level)).has(key)
     == dimension.had_ancestor(record, level, key)
+}
+
+// Any member, new or original, is under just what its parent stands for or is under.
+pub proof fn ancestors_go_by_parents(dimension: Dimension, id: Id, key: Text) {
+  require id.index < dimension.member_count()
+  claim dimension.ancestors(id).has(key)
+    == (dimension.parent(id) is some(parent)
+      and (dimension.stands_for(parent).has(key) or dimension.ancestors(parent).has(key)))
+}
+
+// An origin says which kind of member it explains.
+pub proof fn origins_are_marked(dimension: Dimension, id: Id, key: Text) {
+  require id.index < dimension.member_count()
+  claim (dimension.origin(id) == :original(key)) == (dimension.find(key) == id)
+  claim dimension.is_placeholder(id) == (dimension.origin(id) is :gap_above(_) | :filler_below(_))
+  claim dimension.is_placeholder(id) == dimension.stands_for(id).is_empty()
+}
+
+// What a member stands for and is under can be worked out from its origin and the input's links.
+pub proof fn an_origin_explains_its_member(dimension: Dimension, id: Id, key: Text) {
+  require id.index < dimension.member_count()
+
+  spec is_implied = any part in dimension.origin(id).keys() { dimension.was_under(part, key) }
+  claim dimension.stands_for(id).has(key)
+    == (is_implied and dimension.level_of(key) == dimension.level(id))
+  claim dimension.ancestors(id).has(key)
+    == (is_implied and dimension.level_of(key) < dimension.level(id))
+
+  if dimension.level_of(key) <= dimension.level(id) {
+    parts_say_what_holds_a_member(dimension, id, key)
+  }
+}
+
+// An origin lists no key that another of its keys implies.
+pub proof fn an_origin_has_no_needless_key(dimension: Dimension, id: Id, a: Text, b: Text) {
+  require id.index < dimension.member_count()
+  require dimension.origin(id).keys().has(a), dimension.origin(id).keys().has(b)
+  claim dimension.was_under(a, b) == (a == b)
+}
+
+// A gap lists the keys of the member that it leads down to, and a filler lists the key of the one
+// that it continues.
+pub proof fn a_placeholder_names_its_member(
+  dimension: Dimension,
+  child: Id,
+  parent: Id,
+  key: Text,
+) {
+  require child.index < dimension.member_count(), dimension.parent(child) == parent
+
+  spec above = dimension.origin(parent)
+  spec below = dimension.origin(child)
+  claim if above is :gap_above(keys) {
+    keys.has(key) == below.keys().has(key) and below is not :filler_below(_)
+  }
+
+  claim if below == :filler_below(key) { above == :original(key) or above == below }
+  claim if above == :filler_below(key) { below == above }
 }
 
 // A record goes through a placeholder exactly where it had no ancestor.

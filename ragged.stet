@@ -6,9 +6,11 @@ pub module
 must only panic explicitly
 must terminate
 
+part proofs/ragged
+
 import ./ancestry { Ancestry, belongs_to }
 import ./hierarchy { Hierarchy, is_well_formed }
-import ./node { agree }
+import ./node { agree, is_part, parts_give_the_lineage }
 import ./tree { Tree, above_goes_by_parents }
 
 pub type Member = hierarchy.Member
@@ -28,6 +30,14 @@ pub type Origin =
   | gap_above(List<Text>)
   // A placeholder that continues this member downward, because it has records or has no children.
   | filler_below(Text)
+
+// The keys that an origin lists.
+pub spec fn Origin.keys(self) -> [Text] {
+  match self {
+    :original(key) | :filler_below(key) => [key]
+    :combined(keys) | :gap_above(keys) => keys
+  }
+}
 
 // A regular hierarchy, with each record's place in it. Levels are numbered from 0 at the top, and
 // records by their position in the input.
@@ -183,6 +193,7 @@ pub fn Dimension.is_placeholder(self, id: Id) -> Bool {
 
 pub fn Dimension.origin(self, id: Id) -> Origin {
   require id.index < @member_count()
+  claim every key: Text { result.keys().has(key) == @is_made_of(id, key) }
 
   node = @tree.nodes[id.index]
   match node.kind {
@@ -197,6 +208,9 @@ pub fn Dimension.origin(self, id: Id) -> Origin {
 // that they were given. A placeholder has none.
 pub fn Dimension.stands_for(self, id: Id) -> List<Text> {
   require id.index < @member_count()
+  claim every key: Text {
+    result.has(key) == (@is_inside(id, key) and @level_of(key) == @level(id))
+  }
 
   node = @tree.nodes[id.index]
   @keys(@tree.ancestry.at_level(node.source, node.level))
@@ -206,6 +220,10 @@ pub fn Dimension.stands_for(self, id: Id) -> List<Text> {
 // not, in the order that they were given.
 pub fn Dimension.ancestors(self, id: Id) -> List<Text> {
   require id.index < @member_count()
+
+  claim every key: Text {
+    result.has(key) == (@is_inside(id, key) and @level_of(key) < @level(id))
+  }
 
   // An original member has just the ancestors that it had in the input, whether or not it has
   // records.
@@ -248,6 +266,10 @@ fn Dimension.entry(self, member: Size) -> read hierarchy.Entry {
 
 fn Dimension.keys(self, members: [Size]) -> List<Text> {
   proved require every member in members { member < @tree.ancestry.hierarchy.members.size }
+  claim result.size == members.size
+  claim every key: Text {
+    result.has(key) == (@tree.ancestry.hierarchy.find(key) is some(member) and members.has(member))
+  }
 
   members.map(member => @entry(member).key)
 }
@@ -284,6 +306,37 @@ pub spec fn Dimension.had_ancestor(self, record: Size, level: Size, key: Str) ->
   any at, member in given.members {
     member.key == key and member.level == level and belongs_to(given, @recorded(record), at)
   }
+}
+
+// In the input, the member with this key is `other` or is under it.
+pub spec fn Dimension.was_under(self, key: Str, other: Str) -> Bool {
+  given = @tree.ancestry.hierarchy
+  given.find(key) is some(lower)
+    and given.find(other) is some(upper)
+    and belongs_to(given, lower, upper)
+}
+
+// The level of the original member that has this key, or -1 if there's none.
+pub spec fn Dimension.level_of(self, key: Str) -> Int {
+  given = @tree.ancestry.hierarchy
+  if given.find(key) is some(member) { given.members[member].level } else { -1 }
+}
+
+// The original member that `id` was made for is the one with this key, or is under it.
+pub spec fn Dimension.is_inside(self, id: Id, key: Str) -> Bool {
+  require id.index < @tree.nodes.size
+
+  given = @tree.ancestry.hierarchy
+  given.find(key) is some(member) and belongs_to(given, @tree.nodes[id.index].source, member)
+}
+
+// The member with this key is one of those that explain `id`.
+pub spec fn Dimension.is_made_of(self, id: Id, key: Str) -> Bool {
+  require id.index < @tree.nodes.size
+
+  given = @tree.ancestry.hierarchy
+  node = @tree.nodes[id.index]
+  given.find(key) is some(part) and is_part(given, node.source, node.level, part)
 }
 
 // In the input, two records had the same ancestors at `level` and above it.

@@ -18,6 +18,12 @@ pub type Tree {
   claim are_distinct(@ancestry.hierarchy, @nodes)
   claim every node in @nodes { is_linked(node) }
   claim are_continued(@ancestry.hierarchy, @nodes, @nodes.size)
+  // A filler is just under the member that it continues, or under another of that member's fillers.
+  claim every node in @nodes {
+    if node.kind is :filler and node.parent is some(parent) {
+      @nodes[parent].source == node.source and @nodes[parent].kind is :original | :filler
+    }
+  }
   claim every member in 0..@ancestry.hierarchy.members.size {
     leads_down(@ancestry.hierarchy, @nodes, member)
   }
