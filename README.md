@@ -90,7 +90,8 @@ For all input, as long as memory lasts:
   gives exactly what the member's parent stands for or is under.
 - An origin is `:original(key)` just for the member that `find(key)` gives, and is a gap or a filler just
   when `is_placeholder` is true. A gap lists the same keys as its child, and a filler names the original
-  member that it continues.
+  member that it continues. A combined member lists at least two keys.
+- `origin`, `stands_for`, `ancestors` and `members_at` list nothing twice, and keep the order of the input.
 - A record has a placeholder just where it had no member or ancestor. No placeholder has two children,
   and one at the lowest level only holds records that are against the same member.
 - Where a record has no placeholder, another shares its member exactly when they had the same
@@ -102,7 +103,7 @@ For all input, as long as memory lasts:
 The claims are in ragged.stet and proved.stet.
 
 ## What's only tested
-- What `label` returns for a new member, which `Problem` is reported, and the order of lists and totals.
+- What `label` returns for a new member, which `Problem` is reported, and the order of totals.
 - That no needless filler is added, and that evening out a result again changes nothing.
 - That members match between runs.
 

@@ -8,7 +8,7 @@ must terminate
 
 part proofs/ragged
 
-import ./ancestry { Ancestry, belongs_to }
+import ./ancestry { Ancestry, belongs_to, is_ascending }
 import ./hierarchy { Hierarchy, is_well_formed }
 import ./node { agree, is_part, parts_give_the_lineage }
 import ./tree { Tree, above_goes_by_parents }
@@ -164,8 +164,14 @@ pub fn Dimension.members_at(self, level: Size) -> List<Id> {
     result.has(id) == (id.index < @member_count() and @level(id) == level)
   }
 
+  claim every j in 0..result.size {
+    every i in 0..j { result[i].index < result[j].index }
+  }
+
   var members = List<Id>()
   for index, node in @tree.nodes {
+    invariant every id in members { id.index < index }
+
     if node.level == level { members.push(Id { index }) }
   }
 
@@ -194,6 +200,8 @@ pub fn Dimension.is_placeholder(self, id: Id) -> Bool {
 pub fn Dimension.origin(self, id: Id) -> Origin {
   require id.index < @member_count()
   claim every key: Text { result.keys().has(key) == @is_made_of(id, key) }
+  claim @are_in_order(result.keys())
+  claim if result is :combined(keys) { keys.size >= 2 }
 
   node = @tree.nodes[id.index]
   match node.kind {
@@ -212,6 +220,8 @@ pub fn Dimension.stands_for(self, id: Id) -> List<Text> {
     result.has(key) == (@is_inside(id, key) and @level_of(key) == @level(id))
   }
 
+  claim @are_in_order(result)
+
   node = @tree.nodes[id.index]
   @keys(@tree.ancestry.at_level(node.source, node.level))
 }
@@ -224,6 +234,8 @@ pub fn Dimension.ancestors(self, id: Id) -> List<Text> {
   claim every key: Text {
     result.has(key) == (@is_inside(id, key) and @level_of(key) < @level(id))
   }
+
+  claim @are_in_order(result)
 
   // An original member has just the ancestors that it had in the input, whether or not it has
   // records.
@@ -267,6 +279,7 @@ fn Dimension.entry(self, member: Size) -> read hierarchy.Entry {
 fn Dimension.keys(self, members: [Size]) -> List<Text> {
   proved require every member in members { member < @tree.ancestry.hierarchy.members.size }
   claim result.size == members.size
+  claim if is_ascending(members) { @are_in_order(result) }
   claim every key: Text {
     result.has(key) == (@tree.ancestry.hierarchy.find(key) is some(member) and members.has(member))
   }
@@ -314,6 +327,15 @@ pub spec fn Dimension.was_under(self, key: Str, other: Str) -> Bool {
   given.find(key) is some(lower)
     and given.find(other) is some(upper)
     and belongs_to(given, lower, upper)
+}
+
+// These are keys of original members, with none repeated, in the order that the members were given.
+pub spec fn Dimension.are_in_order(self, keys: [Text]) -> Bool {
+  given = @tree.ancestry.hierarchy
+  every j in 0..keys.size {
+    given.find(keys[j]) is some(later)
+      and every i in 0..j { given.find(keys[i]) is some(earlier) and earlier < later }
+  }
 }
 
 // The level of the original member that has this key, or -1 if there's none.

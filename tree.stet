@@ -1,10 +1,12 @@
 // The evened-out hierarchy, in which every node has one parent on the level just above it.
 
-import ./ancestry { Ancestry, is_ascending }
+part proofs/tree
+
+import ./ancestry { Ancestry, belonging_is_transitive, belongs_to, is_ascending, is_in_lineage }
 import ./draft { Draft }
 import ./node {
   Node, agree, are_continued, are_distinct, are_sound, are_unchanged, is_linked, is_part,
-  next_reached, leads_down,
+  leads_down, next_reached, parts_give_the_lineage,
 }
 
 pub type Tree {
@@ -148,6 +150,9 @@ pub fn Tree.parts(self, id: Size) -> List<Size> {
   }
 
   claim if @nodes[id].kind is :original | :filler { result == [@nodes[id].source] }
+  claim if @nodes[id].kind is :combined { result.size >= 2 } by {
+    a_combined_node_has_two_parts(self, id)
+  }
 
   node = @nodes[id]
   var level = node.level
