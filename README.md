@@ -94,6 +94,7 @@ For all input, as long as memory lasts:
 - `origin`, `stands_for`, `ancestors` and `members_at` list nothing twice, and keep the order of the input.
 - A record has a placeholder just where it had no member or ancestor. No placeholder has two children,
   and one at the lowest level only holds records that are against the same member.
+- No filler is needless: its member has records, or it's its parent's only child.
 - Where a record has no placeholder, another shares its member exactly when they had the same
   ancestors from that level up.
 - A regular hierarchy whose records are at the lowest level gets no new members, and keeps its keys,
@@ -104,7 +105,7 @@ The claims are in ragged.stet and proved.stet.
 
 ## What's only tested
 - What `label` returns for a new member, which `Problem` is reported, and the order of totals.
-- That no needless filler is added, and that evening out a result again changes nothing.
+- That evening out a result again changes nothing.
 - That members match between runs.
 
 tests/rules.tests compares the package with a plain model, on every way to link six members on three

@@ -61,7 +61,7 @@ spec fn Draft.extends(self, earlier: Draft) -> Bool {
 pub fn Draft.new(take ancestry: Ancestry) -> Draft {
   claim identical(result.ancestry, old ancestry)
   claim result.nodes.size == result.ancestry.hierarchy.members.size
-  claim every node in result.nodes { node.parent is none }
+  claim every node in result.nodes { node.parent is none and node.kind is :original }
 
   var nodes = List<Node>(), reusable = Map<(Size, List<Size>), Size>()
   for member, entry in ancestry.hierarchy.members {
@@ -92,6 +92,7 @@ pub fn Draft.link(edit self, member: Size) {
   }
 
   claim every id in 0..old @nodes.size { id == member or @nodes[id] == (old @nodes)[id] }
+  claim every id in old @nodes.size..@nodes.size { @nodes[id].kind is not :filler }
 
   var parent = @nearest_node_above(member)
   first_missing = if parent is some(nearest) { @nodes[nearest].level + 1 } else { 0 }
@@ -99,6 +100,7 @@ pub fn Draft.link(edit self, member: Size) {
     // The path is in place down to `parent`, and none of the nodes that it still needs exists yet.
     invariant @can_continue(member, level, parent) and @lacks_nodes(member, level)
     invariant @nodes[member].parent is none
+    invariant every id in old @nodes.size..@nodes.size { @nodes[id].kind is not :filler }
     invariant if level == first_missing {
       @is_complete()
     } else {
@@ -179,6 +181,7 @@ fn Draft.add_above(edit self, member: Size, level: Size, parent: Size?) -> Size 
   claim @lacks_nodes(member, level + 1)
   claim result == old @nodes.size and @nodes.size == result + 1
   claim @nodes[result].source == member and @nodes[result].parent == parent
+  claim @nodes[result].kind is not :filler
 
   added = @nodes.size
   if @ancestry.at_level(member, level).is_empty() {
@@ -200,10 +203,13 @@ pub fn Draft.extend_down(edit self, member: Size) -> Size {
   claim @extends(old self) and @is_complete()
   claim @is_leaf_of(member, result) and leads_down(@ancestry.hierarchy, @nodes, member)
   claim @nodes.size == old @nodes.size + @ancestry.hierarchy.levels.size - 1 - @nodes[member].level
+  claim @has_fillers_from(old @nodes.size, member)
 
   var last = member
   for level in @nodes[member].level + 1..@ancestry.hierarchy.levels.size {
     invariant @can_continue(member, level, last) and @nodes[last].source == member
+    invariant @nodes.size == old @nodes.size + level - 1 - @nodes[member].level
+    invariant @has_fillers_from(old @nodes.size, member)
     invariant if level == @nodes[member].level + 1 {
       last == member and @is_complete() and @nodes.size == old @nodes.size
     } else {
@@ -218,6 +224,15 @@ pub fn Draft.extend_down(edit self, member: Size) -> Size {
   }
 
   last
+}
+
+// The nodes from `first` on are the member's fillers, one to a level.
+pub spec fn Draft.has_fillers_from(self, first: Size, member: Size) -> Bool {
+  member < @nodes.size and every id in first..@nodes.size {
+    @nodes[id].kind is :filler
+      and @nodes[id].source == member
+      and @nodes[id].level == @nodes[member].level + 1 + id - first
+  }
 }
 
 pub spec fn Draft.is_leaf_of(self, member: Int, leaf: Size) -> Bool {

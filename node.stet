@@ -83,6 +83,9 @@ pub spec fn fits_under(
 ) -> Bool {
   parent.level + 1 == child.level
     and agree(hierarchy, parent.source, child.source, parent.level)
+    // A filler is under the member that it continues, or under another of that member's fillers.
+    and (child.kind is not :filler
+      or (parent.source == child.source and parent.kind is :original | :filler))
     and if parent.is_placeholder() {
       // A placeholder's only child is the next node, unless it's the member that it was made for.
       is_last = child.level == hierarchy.members[child.source].level
@@ -134,6 +137,11 @@ pub spec fn leads_down(hierarchy: Hierarchy, nodes: [Node], id: Int) -> Bool {
   nodes[id].level + 1 == hierarchy.levels.size or any child in nodes { child.parent == id }
 }
 
+// A member has no child, other than a filler.
+pub spec fn ends_early(nodes: [Node], member: Int) -> Bool {
+  every node in nodes { node.kind is :filler or node.parent != member }
+}
+
 pub spec fn is_linked(node: Node) -> Bool { node.level == 0 or node.parent is not none }
 
 // There are no new nodes, and the first `count` members have the parents that they came with.
@@ -145,6 +153,19 @@ pub spec fn are_unchanged(hierarchy: Hierarchy, nodes: [Node], count: Int) -> Bo
 // The node stands for the member's lineage at `level`, so the member's path could go through it.
 pub spec fn suits(hierarchy: Hierarchy, node: Node, member: Size, level: Int) -> Bool {
   not node.is_placeholder() and node.level == level and agree(hierarchy, node.source, member, level)
+}
+
+// No member has two fillers at one level.
+pub spec fn are_filled_once(nodes: [Node]) -> Bool {
+  every later, node in nodes {
+    every earlier in 0..later {
+      if node.kind is :filler
+          and nodes[earlier].kind is :filler
+          and node.source == nodes[earlier].source {
+        nodes[earlier].level < node.level
+      }
+    }
+  }
 }
 
 // Apart from placeholders, no two nodes stand for the same thing.

@@ -155,6 +155,21 @@ pub proof fn placeholders_are_marked(dimension: Dimension, record: Size, level: 
   claim dimension.is_placeholder(id) == dimension.stands_for(id).is_empty()
 }
 
+// A filler only has a sibling if it's there to hold records, so none is needless.
+pub proof fn no_filler_is_needless(
+  dimension: Dimension,
+  levels: [Text],
+  members: [Member],
+  records: [Text],
+  filler: Id,
+  other: Id,
+) {
+  require dimension.is_made_from(levels, members, records)
+  require filler.index < dimension.member_count(), other.index < dimension.member_count()
+  require dimension.parent(filler) == dimension.parent(other)
+  claim if dimension.origin(filler) is :filler_below(key) { other == filler or records.has(key) }
+}
+
 // No two branches meet at a placeholder.
 pub proof fn a_placeholder_has_one_child(dimension: Dimension, a: Id, b: Id, parent: Id) {
   require a.index < dimension.member_count(), b.index < dimension.member_count()

@@ -5,8 +5,8 @@ part proofs/tree
 import ./ancestry { Ancestry, belonging_is_transitive, belongs_to, is_ascending, is_in_lineage }
 import ./draft { Draft }
 import ./node {
-  Node, agree, are_continued, are_distinct, are_sound, are_unchanged, is_linked, is_part,
-  leads_down, next_reached, parts_give_the_lineage,
+  Node, agree, are_continued, are_distinct, are_filled_once, are_sound, ends_early, are_unchanged,
+  is_linked, is_part, leads_down, next_reached, parts_give_the_lineage,
 }
 
 pub type Tree {
@@ -20,14 +20,16 @@ pub type Tree {
   claim are_distinct(@ancestry.hierarchy, @nodes)
   claim every node in @nodes { is_linked(node) }
   claim are_continued(@ancestry.hierarchy, @nodes, @nodes.size)
-  // A filler is just under the member that it continues, or under another of that member's fillers.
-  claim every node in @nodes {
-    if node.kind is :filler and node.parent is some(parent) {
-      @nodes[parent].source == node.source and @nodes[parent].kind is :original | :filler
-    }
-  }
   claim every member in 0..@ancestry.hierarchy.members.size {
     leads_down(@ancestry.hierarchy, @nodes, member)
+  }
+  claim are_filled_once(@nodes)
+  // No filler is needless.
+  claim every node in @nodes {
+    if node.kind is :filler {
+      ends_early(@nodes, node.source)
+        or any leaf in @leaves { leaf < @nodes.size and @nodes[leaf].source == node.source }
+    }
   }
   claim every leaf in @leaves {
     leaf < @nodes.size
@@ -51,6 +53,7 @@ pub fn Tree.new(take ancestry: Ancestry, records: [Size]) -> Tree {
   for member in 0..member_count {
     invariant every id in 0..member { is_linked(draft.nodes[id]) }
     invariant every id in member..member_count { draft.nodes[id].parent is none }
+    invariant every node in draft.nodes { node.kind is not :filler }
     invariant draft.is_complete()
     invariant if hierarchy.is_regular(records) { are_unchanged(hierarchy, draft.nodes, member) }
 
@@ -68,6 +71,15 @@ pub fn Tree.new(take ancestry: Ancestry, records: [Size]) -> Tree {
     invariant draft.is_complete()
     invariant every id in 0..member_count {
       if id < member or not ends[id] { leads_down(hierarchy, draft.nodes, id) }
+    }
+
+    invariant are_filled_once(draft.nodes)
+    invariant every node in draft.nodes {
+      if node.kind is :filler { node.source < member and ends[node.source] }
+    }
+
+    invariant every id in 0..member_count {
+      if ends[id] { records.has(id) or ends_early(draft.nodes, id) }
     }
 
     invariant leaf_of.size == member
