@@ -91,6 +91,7 @@ For all input, as long as memory lasts:
 - An origin is `:original(key)` just for the member that `find(key)` gives, and is a gap or a filler just
   when `is_placeholder` is true. A gap lists the same keys as its child, and a filler names the original
   member that it continues. A combined member lists at least two keys.
+- No two members of a level have the same keys in their origins.
 - `origin`, `stands_for`, `ancestors` and `members_at` list nothing twice, and keep the order of the input.
 - A record has a placeholder just where it had no member or ancestor. No placeholder has two children,
   and one at the lowest level only holds records that are against the same member.

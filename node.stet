@@ -7,7 +7,8 @@
 part proofs/node
 
 import ./ancestry {
-  belonging_is_transitive, belongs_to, is_most_specific, most_specific_implies_the_rest,
+  belonging_is_transitive, belongs_to, is_in_lineage, is_most_specific,
+  most_specific_implies_the_rest,
 }
 import ./hierarchy { Hierarchy }
 
@@ -58,6 +59,15 @@ pub spec fn next_reached(hierarchy: Hierarchy, member: Size, level: Int) -> Int 
 pub spec fn is_part(hierarchy: Hierarchy, member: Size, level: Int, part: Size) -> Bool {
   member < hierarchy.members.size
     and is_most_specific(hierarchy, member, next_reached(hierarchy, member, level), part)
+}
+
+// The paths of two members should meet at `level`. Where they have no ancestor there, it's the next
+// thing down that decides.
+pub spec fn should_meet(hierarchy: Hierarchy, a: Size, b: Size, level: Int) -> Bool {
+  a < hierarchy.members.size
+    and b < hierarchy.members.size
+    and next_reached(hierarchy, a, level) == next_reached(hierarchy, b, level)
+    and agree(hierarchy, a, b, next_reached(hierarchy, a, level))
 }
 
 // The node numbered `id` is what its kind says that it is.

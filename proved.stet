@@ -1,7 +1,7 @@
 // The rules that take several calls to state. Each holds for any Dimension, and `even_out` claims
 // that a Dimension holds the input that it was made from.
 
-import ./ragged { Dimension, Id, Member, parts_say_what_holds_a_member }
+import ./ragged { Dimension, Id, Member, parts_say_what_holds_a_member, parts_tell_members_apart }
 
 // A record has one member at each level, and each of those is inside the one above it.
 pub proof fn a_path_has_one_member_at_each_level(dimension: Dimension, record: Size, level: Size) {
@@ -197,4 +197,23 @@ pub proof fn like_records_stay_together(dimension: Dimension, a: Size, b: Size, 
   require not dimension.is_placeholder(dimension.member_of(a, level))
   claim (dimension.member_of(a, level) == dimension.member_of(b, level))
     == dimension.had_same_ancestors(a, b, level)
+}
+
+// Two members match just when they're at the same level and their origins have the same keys, in
+// any order.
+pub proof fn matching_goes_by_origin(first: Dimension, a: Id, second: Dimension, b: Id) {
+  require a.index < first.member_count(), b.index < second.member_count()
+  claim if first.origin(a) returns one and second.origin(b) returns other {
+    first.matches(a, second, b)
+      == (first.level(a) == second.level(b)
+        and every key: Text { one.keys().has(key) == other.keys().has(key) })
+  }
+}
+
+// Within one run, a level and an origin's keys identify a member.
+pub proof fn a_member_only_matches_itself(dimension: Dimension, a: Id, b: Id) {
+  require dimension.matches(a, dimension, b)
+  claim a == b
+
+  parts_tell_members_apart(dimension, a, b)
 }

@@ -10,8 +10,8 @@ part proofs/ragged
 
 import ./ancestry { Ancestry, belongs_to, is_ascending }
 import ./hierarchy { Hierarchy, is_well_formed }
-import ./node { agree, is_part, parts_give_the_lineage }
-import ./tree { Tree, above_goes_by_parents }
+import ./node { agree, is_part, parts_decide_meeting, parts_give_the_lineage }
+import ./tree { Tree, above_goes_by_parents, paths_meet_in_one_node }
 
 pub type Member = hierarchy.Member
 pub type Problem = hierarchy.Problem
@@ -359,6 +359,14 @@ pub spec fn Dimension.is_made_of(self, id: Id, key: Str) -> Bool {
   given = @tree.ancestry.hierarchy
   node = @tree.nodes[id.index]
   given.find(key) is some(part) and is_part(given, node.source, node.level, part)
+}
+
+// Two members, which may be from different runs, have the same level and are made of the same keys.
+pub spec fn Dimension.matches(self, id: Id, other: Dimension, other_id: Id) -> Bool {
+  id.index < @tree.nodes.size
+    and other_id.index < other.tree.nodes.size
+    and @level(id) == other.level(other_id)
+    and every key: Text { @is_made_of(id, key) == other.is_made_of(other_id, key) }
 }
 
 // In the input, two records had the same ancestors at `level` and above it.

@@ -6,7 +6,8 @@ import ./ancestry { Ancestry, belonging_is_transitive, belongs_to, is_ascending,
 import ./draft { Draft }
 import ./node {
   Node, agree, are_continued, are_distinct, are_filled_once, are_sound, ends_early, are_unchanged,
-  is_linked, is_part, leads_down, next_reached, parts_give_the_lineage,
+  is_linked, is_part, leads_down, next_reached, meeting_goes_upward, parts_give_the_lineage,
+  should_meet, first_child,
 }
 
 pub type Tree {

@@ -22,3 +22,49 @@ pub proof fn parts_give_the_lineage(hierarchy: Hierarchy, member: Size, level: I
     belonging_is_transitive(hierarchy, member, part)
   }
 }
+
+// Two members should meet exactly where they have the same parts.
+pub proof fn parts_decide_meeting(hierarchy: Hierarchy, a: Size, b: Size, level: Int) {
+  require a < hierarchy.members.size, b < hierarchy.members.size
+  claim should_meet(hierarchy, a, b, level) == every part: Size {
+    is_part(hierarchy, a, level, part) == is_part(hierarchy, b, level, part)
+  }
+
+  if every part: Size {
+    is_part(hierarchy, a, level, part) == is_part(hierarchy, b, level, part)
+  } {
+    parts_bring_their_lineage(hierarchy, a, b, level)
+    parts_bring_their_lineage(hierarchy, b, a, level)
+  }
+}
+
+// If `b` has all of `a`'s parts, it has all of the lineage that they were taken from.
+proof fn parts_bring_their_lineage(hierarchy: Hierarchy, a: Size, b: Size, level: Int) {
+  require a < hierarchy.members.size, b < hierarchy.members.size
+  require every part: Size {
+    if is_part(hierarchy, a, level, part) { is_part(hierarchy, b, level, part) }
+  }
+
+  spec a_level = next_reached(hierarchy, a, level)
+  spec b_level = next_reached(hierarchy, b, level)
+  claim every other: Size {
+    if is_in_lineage(hierarchy, a, a_level, other) { is_in_lineage(hierarchy, b, b_level, other) }
+  } by {
+    most_specific_implies_the_rest(hierarchy, a, a_level, other)
+    prove every part: Size {
+      if is_part(hierarchy, a, level, part) and belongs_to(hierarchy, part, other) {
+        is_in_lineage(hierarchy, b, b_level, other)
+      }
+    } by {
+      belonging_is_transitive(hierarchy, b, part)
+    }
+  }
+
+  claim a_level <= b_level
+}
+
+// Paths that should meet at one level should also meet at the level above it.
+pub proof fn meeting_goes_upward(hierarchy: Hierarchy, a: Size, b: Size, level: Int) {
+  require should_meet(hierarchy, a, b, level)
+  claim should_meet(hierarchy, a, b, level - 1)
+}

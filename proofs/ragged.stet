@@ -17,3 +17,19 @@ internal proof fn parts_say_what_holds_a_member(dimension: Dimension, id: Id, ke
     }
   }
 }
+
+internal proof fn parts_tell_members_apart(dimension: Dimension, a: Id, b: Id) {
+  require dimension.matches(a, dimension, b)
+  claim a == b
+
+  given = dimension.tree.ancestry.hierarchy
+  first = dimension.tree.nodes[a.index]
+  second = dimension.tree.nodes[b.index]
+  prove every at, part in given.members {
+    dimension.is_made_of(a, part.key) == is_part(given, first.source, first.level, at)
+      and dimension.is_made_of(b, part.key) == is_part(given, second.source, second.level, at)
+  }
+
+  parts_decide_meeting(given, first.source, second.source, first.level)
+  paths_meet_in_one_node(dimension.tree, a.index, b.index)
+}

@@ -34,3 +34,33 @@ proof fn a_combined_node_has_two_parts(tree: Tree, id: Size) {
     }
   }
 }
+
+// Two nodes are never where the paths of their members should have met.
+pub proof fn paths_meet_in_one_node(tree: Tree, a: Size, b: Size) {
+  require a < tree.nodes.size, b < tree.nodes.size, tree.nodes[a].level == tree.nodes[b].level
+  require should_meet(
+    tree.ancestry.hierarchy,
+    tree.nodes[a].source,
+    tree.nodes[b].source,
+    tree.nodes[a].level,
+  )
+  decreases tree.ancestry.hierarchy.levels.size - tree.nodes[a].level
+  claim a == b
+
+  hierarchy = tree.ancestry.hierarchy
+  if tree.nodes[a].kind is :gap {
+    prove tree.nodes[b].kind is :gap
+    paths_meet_in_one_node(
+      tree,
+      first_child(hierarchy, a, tree.nodes[a]),
+      first_child(hierarchy, b, tree.nodes[b]),
+    )
+  } else if tree.nodes[a].kind is :filler {
+    prove tree.nodes[b].kind is :filler
+    prove belongs_to(hierarchy, tree.nodes[a].source, tree.nodes[a].source)
+    prove belongs_to(hierarchy, tree.nodes[b].source, tree.nodes[b].source)
+    prove tree.nodes[a].source == tree.nodes[b].source
+  } else {
+    prove not tree.nodes[b].is_placeholder()
+  }
+}
