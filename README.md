@@ -98,6 +98,8 @@ For all input, as long as memory lasts:
 - No filler is needless: its member has records, or it's its parent's only child.
 - Where a record has no placeholder, another shares its member exactly when they had the same
   ancestors from that level up.
+- Two runs on the same levels, members and links, in any order, take records that are against the same
+  key through members whose origins have the same keys.
 - A regular hierarchy whose records are at the lowest level gets no new members, and keeps its keys,
   names and links. In any hierarchy, an original member's `origin` and `stands_for` give just its key, and
   its `label` is its name, or its key if it has none.
@@ -107,7 +109,7 @@ The claims are in ragged.stet and proved.stet.
 ## What's only tested
 - What `label` returns for a new member, which `Problem` is reported, and the order of totals.
 - That evening out a result again changes nothing.
-- That members match between runs.
+- That members with no records match between runs.
 
 tests/rules.tests compares the package with a plain model, on every way to link six members on three
 levels, two to a level, and on random hierarchies of up to six levels.

@@ -44,6 +44,9 @@ pub type Hierarchy {
   pub readonly members: List<Entry>,
   positions: Map<Text, Size>,
 }
+  claim every j in 0..@levels.size {
+    every i in 0..j { @levels[i] != @levels[j] }
+  }
   claim every member in @members { member.level < @levels.size }
   // Every link leads upward, so there are no cycles.
   claim every member in @members {

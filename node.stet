@@ -61,6 +61,11 @@ pub spec fn is_part(hierarchy: Hierarchy, member: Size, level: Int, part: Size) 
     and is_most_specific(hierarchy, member, next_reached(hierarchy, member, level), part)
 }
 
+// The member with this key is one of those that explain what's at `level` on a member's path.
+pub spec fn has_part(hierarchy: Hierarchy, member: Size, level: Int, key: Str) -> Bool {
+  hierarchy.find(key) is some(part) and is_part(hierarchy, member, level, part)
+}
+
 // The paths of two members should meet at `level`. Where they have no ancestor there, it's the next
 // thing down that decides.
 pub spec fn should_meet(hierarchy: Hierarchy, a: Size, b: Size, level: Int) -> Bool {

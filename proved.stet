@@ -1,7 +1,9 @@
 // The rules that take several calls to state. Each holds for any Dimension, and `even_out` claims
 // that a Dimension holds the input that it was made from.
 
-import ./ragged { Dimension, Id, Member, parts_say_what_holds_a_member, parts_tell_members_apart }
+import ./ragged {
+  Dimension, Id, Member, parts_say_what_holds_a_member, parts_tell_members_apart, records_match,
+}
 
 // A record has one member at each level, and each of those is inside the one above it.
 pub proof fn a_path_has_one_member_at_each_level(dimension: Dimension, record: Size, level: Size) {
@@ -216,4 +218,46 @@ pub proof fn a_member_only_matches_itself(dimension: Dimension, a: Id, b: Id) {
   claim a == b
 
   parts_tell_members_apart(dimension, a, b)
+}
+
+// Each of these members is among the others too, at the same level and with all of its parents.
+spec fn are_among(members: [Member], others: [Member]) -> Bool {
+  every member in members {
+    any other in others {
+      other.key == member.key
+        and other.level == member.level
+        and every key in member.parents { other.parents.has(key) }
+    }
+  }
+}
+
+// The rules below apply to any two runs on the same levels, members and links, in whatever order.
+pub proof fn the_order_of_members_is_ignored(
+  levels: [Text],
+  first: Dimension,
+  first_members: [Member],
+  first_records: [Text],
+  second: Dimension,
+  second_members: [Member],
+  second_records: [Text],
+) {
+  require first.is_made_from(levels, first_members, first_records)
+  require second.is_made_from(levels, second_members, second_records)
+  require are_among(first_members, second_members), are_among(second_members, first_members)
+  claim first.is_like(second)
+}
+
+// Records that are against the same key go through matching members.
+pub proof fn paths_match_between_runs(
+  first: Dimension,
+  a: Size,
+  second: Dimension,
+  b: Size,
+  level: Size,
+) {
+  require first.is_like(second), a < first.record_count(), b < second.record_count()
+  require level < first.levels().size, first.recorded_key(a) == second.recorded_key(b)
+  claim first.matches(first.member_of(a, level), second, second.member_of(b, level))
+
+  records_match(first, a, second, b, level)
 }

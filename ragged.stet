@@ -10,8 +10,9 @@ part proofs/ragged
 
 import ./ancestry { Ancestry, belongs_to, is_ascending }
 import ./hierarchy { Hierarchy, is_well_formed }
-import ./node { agree, is_part, parts_decide_meeting, parts_give_the_lineage }
-import ./tree { Tree, above_goes_by_parents, paths_meet_in_one_node }
+import ./node { agree, has_part }
+import ./tree { Tree, above_goes_by_parents }
+import ./twins { are_alike }
 
 pub type Member = hierarchy.Member
 pub type Problem = hierarchy.Problem
@@ -294,6 +295,12 @@ pub spec fn Dimension.recorded(self, record: Size) -> Size {
   @tree.nodes[@tree.leaves[record]].source
 }
 
+pub spec fn Dimension.recorded_key(self, record: Size) -> Text {
+  require record < @tree.leaves.size
+
+  @tree.ancestry.hierarchy.members[@recorded(record)].key
+}
+
 // The index of a record's member at `level`.
 pub spec fn Dimension.holder(self, record: Int, level: Int) -> Size {
   require 0 <= record < @tree.leaves.size, 0 <= level < @levels().size
@@ -356,9 +363,14 @@ pub spec fn Dimension.is_inside(self, id: Id, key: Str) -> Bool {
 pub spec fn Dimension.is_made_of(self, id: Id, key: Str) -> Bool {
   require id.index < @tree.nodes.size
 
-  given = @tree.ancestry.hierarchy
   node = @tree.nodes[id.index]
-  given.find(key) is some(part) and is_part(given, node.source, node.level, part)
+  has_part(@tree.ancestry.hierarchy, node.source, node.level, key)
+}
+
+// Both were made from the same members and links, on as many levels. The order may differ, and so
+// may the names and the records.
+pub spec fn Dimension.is_like(self, other: Dimension) -> Bool {
+  are_alike(@tree.ancestry.hierarchy, other.tree.ancestry.hierarchy)
 }
 
 // Two members, which may be from different runs, have the same level and are made of the same keys.

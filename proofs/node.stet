@@ -24,7 +24,7 @@ pub proof fn parts_give_the_lineage(hierarchy: Hierarchy, member: Size, level: I
 }
 
 // Two members should meet exactly where they have the same parts.
-pub proof fn parts_decide_meeting(hierarchy: Hierarchy, a: Size, b: Size, level: Int) {
+proof fn parts_decide_meeting(hierarchy: Hierarchy, a: Size, b: Size, level: Int) {
   require a < hierarchy.members.size, b < hierarchy.members.size
   claim should_meet(hierarchy, a, b, level) == every part: Size {
     is_part(hierarchy, a, level, part) == is_part(hierarchy, b, level, part)
@@ -67,4 +67,18 @@ proof fn parts_bring_their_lineage(hierarchy: Hierarchy, a: Size, b: Size, level
 pub proof fn meeting_goes_upward(hierarchy: Hierarchy, a: Size, b: Size, level: Int) {
   require should_meet(hierarchy, a, b, level)
   claim should_meet(hierarchy, a, b, level - 1)
+}
+
+pub proof fn keys_decide_meeting(hierarchy: Hierarchy, a: Size, b: Size, level: Int) {
+  require a < hierarchy.members.size, b < hierarchy.members.size
+  claim should_meet(hierarchy, a, b, level) == every key: Text {
+    has_part(hierarchy, a, level, key) == has_part(hierarchy, b, level, key)
+  }
+
+  prove every at, part in hierarchy.members {
+    has_part(hierarchy, a, level, part.key) == is_part(hierarchy, a, level, at)
+      and has_part(hierarchy, b, level, part.key) == is_part(hierarchy, b, level, at)
+  }
+
+  parts_decide_meeting(hierarchy, a, b, level)
 }

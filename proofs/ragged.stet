@@ -2,6 +2,10 @@
 
 part of ragged
 
+import ../node { is_part, keys_decide_meeting, parts_give_the_lineage, should_meet }
+import ../tree { a_path_suits_its_member, paths_meet_in_one_node }
+import ../twins { twin, twins_have_the_same_parts }
+
 internal proof fn parts_say_what_holds_a_member(dimension: Dimension, id: Id, key: Text) {
   require id.index < dimension.member_count(), dimension.level_of(key) <= dimension.level(id)
   claim dimension.is_inside(id, key) == any part: Text {
@@ -25,11 +29,56 @@ internal proof fn parts_tell_members_apart(dimension: Dimension, a: Id, b: Id) {
   given = dimension.tree.ancestry.hierarchy
   first = dimension.tree.nodes[a.index]
   second = dimension.tree.nodes[b.index]
-  prove every at, part in given.members {
-    dimension.is_made_of(a, part.key) == is_part(given, first.source, first.level, at)
-      and dimension.is_made_of(b, part.key) == is_part(given, second.source, second.level, at)
-  }
-
-  parts_decide_meeting(given, first.source, second.source, first.level)
+  keys_decide_meeting(given, first.source, second.source, first.level)
   paths_meet_in_one_node(dimension.tree, a.index, b.index)
+}
+
+spec fn Dimension.source(self, id: Id) -> Size {
+  require id.index < @tree.nodes.size
+
+  @tree.nodes[id.index].source
+}
+
+// If the members that two paths were made for should meet at some level, the paths match there.
+proof fn paths_match(first: Dimension, a: Id, second: Dimension, b: Id, level: Size) {
+  require first.is_like(second), a.index < first.member_count(), b.index < second.member_count()
+  require level <= first.level(a), level <= second.level(b)
+
+  spec one = first.tree.ancestry.hierarchy
+  spec other = second.tree.ancestry.hierarchy
+
+  require should_meet(other, twin(one, other, first.source(a)), second.source(b), level)
+
+  spec above_a = Id { index: first.tree.above(a.index, level) }
+  spec above_b = Id { index: second.tree.above(b.index, level) }
+  claim first.matches(above_a, second, above_b)
+
+  a_path_suits_its_member(first.tree, a.index, level)
+  keys_decide_meeting(one, first.source(above_a), first.source(a), level)
+  twins_have_the_same_parts(one, other, first.source(a), level)
+  keys_decide_meeting(other, twin(one, other, first.source(a)), second.source(b), level)
+  a_path_suits_its_member(second.tree, b.index, level)
+  keys_decide_meeting(other, second.source(above_b), second.source(b), level)
+}
+
+internal proof fn records_match(
+  first: Dimension,
+  a: Size,
+  second: Dimension,
+  b: Size,
+  level: Size,
+) {
+  require first.is_like(second), a < first.record_count(), b < second.record_count()
+  require level < first.levels().size, first.recorded_key(a) == second.recorded_key(b)
+  claim first.matches(Id { index: first.holder(a, level) }, second, Id {
+    index: second.holder(b, level),
+  })
+
+  paths_match(
+    first,
+    Id { index: first.tree.leaves[a] },
+    second,
+    Id { index: second.tree.leaves[b] },
+    level,
+  )
 }

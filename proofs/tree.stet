@@ -64,3 +64,18 @@ pub proof fn paths_meet_in_one_node(tree: Tree, a: Size, b: Size) {
     prove not tree.nodes[b].is_placeholder()
   }
 }
+
+// Each node on a path is the one that the path's own member should go through.
+pub proof fn a_path_suits_its_member(tree: Tree, last: Size, level: Int) {
+  require last < tree.nodes.size, 0 <= level <= tree.nodes[last].level
+  decreases tree.nodes[last].level - level
+
+  spec node = tree.nodes[tree.above(last, level)]
+  claim should_meet(tree.ancestry.hierarchy, node.source, tree.nodes[last].source, level)
+
+  if level < tree.nodes[last].level and node.is_placeholder() {
+    above_goes_by_parents(tree, last, level + 1)
+    a_path_suits_its_member(tree, last, level + 1)
+    meeting_goes_upward(tree.ancestry.hierarchy, node.source, tree.nodes[last].source, level + 1)
+  }
+}
