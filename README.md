@@ -99,7 +99,8 @@ For all input, as long as memory lasts:
 - Where a record has no placeholder, another shares its member exactly when they had the same
   ancestors from that level up.
 - Two runs on the same levels, members and links, in any order, take records that are against the same
-  key through members whose origins have the same keys.
+  key through members whose origins have the same keys. Members that match like that are of the same
+  kind, stand for the same keys, and have the same ancestors and matching parents.
 - A regular hierarchy whose records are at the lowest level gets no new members, and keeps its keys,
   names and links. In any hierarchy, an original member's `origin` and `stands_for` give just its key, and
   its `label` is its name, or its key if it has none.

@@ -2,7 +2,8 @@
 // that a Dimension holds the input that it was made from.
 
 import ./ragged {
-  Dimension, Id, Member, parts_say_what_holds_a_member, parts_tell_members_apart, records_match,
+  Dimension, Id, Member, Origin, matches_are_alike, parts_say_what_holds_a_member,
+  parts_tell_members_apart, records_match,
 }
 
 // A record has one member at each level, and each of those is inside the one above it.
@@ -260,4 +261,26 @@ pub proof fn paths_match_between_runs(
   claim first.matches(first.member_of(a, level), second, second.member_of(b, level))
 
   records_match(first, a, second, b, level)
+}
+
+spec fn are_same_case(a: Origin, b: Origin) -> Bool {
+  match a {
+    :original(_) => b is :original(_)
+    :combined(_) => b is :combined(_)
+    :gap_above(_) => b is :gap_above(_)
+    :filler_below(_) => b is :filler_below(_)
+  }
+}
+
+// Members that match mean the same thing, and are in the same place.
+pub proof fn matching_members_agree(first: Dimension, a: Id, second: Dimension, b: Id, key: Text) {
+  require first.is_like(second), first.matches(a, second, b)
+  claim are_same_case(first.origin(a), second.origin(b))
+  claim first.stands_for(a).has(key) == second.stands_for(b).has(key)
+  claim first.ancestors(a).has(key) == second.ancestors(b).has(key)
+  claim if first.parent(a) is some(parent) {
+    second.parent(b) is some(other) and first.matches(parent, second, other)
+  }
+
+  matches_are_alike(first, a, second, b)
 }

@@ -2,9 +2,13 @@
 
 part of ragged
 
-import ../node { is_part, keys_decide_meeting, parts_give_the_lineage, should_meet }
+import ../node {
+  is_part, keys_decide_meeting, meeting_goes_upward, parts_give_the_lineage, should_meet,
+}
 import ../tree { a_path_suits_its_member, paths_meet_in_one_node }
-import ../twins { twin, twins_have_the_same_parts }
+import ../twins {
+  twin, twins_have_the_same_ancestors, twins_have_the_same_parts, twins_skip_the_same_levels,
+}
 
 internal proof fn parts_say_what_holds_a_member(dimension: Dimension, id: Id, key: Text) {
   require id.index < dimension.member_count(), dimension.level_of(key) <= dimension.level(id)
@@ -81,4 +85,64 @@ internal proof fn records_match(
     Id { index: second.tree.leaves[b] },
     level,
   )
+}
+
+// This takes a question about two runs back to one about the second run's hierarchy.
+proof fn matching_is_meeting(first: Dimension, a: Id, second: Dimension, b: Id) {
+  require first.is_like(second), a.index < first.member_count(), b.index < second.member_count()
+  require first.level(a) == second.level(b)
+
+  spec given = second.tree.ancestry.hierarchy
+  spec source = twin(first.tree.ancestry.hierarchy, given, first.source(a))
+  claim first.matches(a, second, b) == should_meet(given, source, second.source(b), first.level(a))
+
+  twins_have_the_same_parts(first.tree.ancestry.hierarchy, given, first.source(a), first.level(a))
+  keys_decide_meeting(given, source, second.source(b), first.level(a))
+}
+
+// Matching members are of one kind, are inside the same originals, and have matching parents.
+internal proof fn matches_are_alike(first: Dimension, a: Id, second: Dimension, b: Id) {
+  require first.is_like(second), first.matches(a, second, b)
+
+  spec one = first.tree.ancestry.hierarchy
+  spec other = second.tree.ancestry.hierarchy
+  spec level = first.level(a)
+  spec source = twin(one, other, first.source(a))
+  claim first.tree.nodes[a.index].kind == second.tree.nodes[b.index].kind
+  claim every key: Text {
+    first.level_of(key) == second.level_of(key)
+      and if first.level_of(key) <= level { first.is_inside(a, key) == second.is_inside(b, key) }
+  } by {
+    if one.find(key) is some(member) {
+      twins_have_the_same_ancestors(one, other, first.source(a), member)
+    }
+  }
+
+  claim if first.parent(a) is some(above_a) {
+    second.parent(b) is some(above_b) and first.matches(above_a, second, above_b)
+  }
+
+  matching_is_meeting(first, a, second, b)
+  twins_skip_the_same_levels(one, other, first.source(a), level)
+  if a.index < one.members.size { an_original_matches_its_twin(first, a, second, b) }
+  if b.index < other.members.size { an_original_matches_its_twin(second, b, first, a) }
+  if level > 0 {
+    meeting_goes_upward(other, source, second.source(b), level)
+    paths_match(first, a, second, b, level - 1)
+    above_goes_by_parents(first.tree, a.index, level)
+    above_goes_by_parents(second.tree, b.index, level)
+  }
+}
+
+proof fn an_original_matches_its_twin(first: Dimension, a: Id, second: Dimension, b: Id) {
+  require first.is_like(second), first.matches(a, second, b)
+
+  spec one = first.tree.ancestry.hierarchy
+
+  require a.index < one.members.size
+
+  claim b.index == twin(one, second.tree.ancestry.hierarchy, a.index)
+
+  matching_is_meeting(first, a, second, b)
+  paths_meet_in_one_node(second.tree, twin(one, second.tree.ancestry.hierarchy, a.index), b.index)
 }
