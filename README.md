@@ -100,7 +100,8 @@ For all input, as long as memory lasts:
   ancestors from that level up.
 - Two runs on the same levels, members and links, in any order, take records that are against the same
   key through members whose origins have the same keys. Members that match like that are of the same
-  kind, stand for the same keys, and have the same ancestors and matching parents.
+  kind, stand for the same keys, and have the same ancestors and matching parents. Every member has a
+  match, except a filler whose member has records in only that run.
 - A regular hierarchy whose records are at the lowest level gets no new members, and keeps its keys,
   names and links. In any hierarchy, an original member's `origin` and `stands_for` give just its key, and
   its `label` is its name, or its key if it has none.
@@ -110,7 +111,6 @@ The claims are in ragged.stet and proved.stet.
 ## What's only tested
 - What `label` returns for a new member, which `Problem` is reported, and the order of totals.
 - That evening out a result again changes nothing.
-- That members with no records match between runs.
 
 tests/rules.tests compares the package with a plain model, on every way to link six members on three
 levels, two to a level, and on random hierarchies of up to six levels.

@@ -2,8 +2,8 @@
 // that a Dimension holds the input that it was made from.
 
 import ./ragged {
-  Dimension, Id, Member, Origin, matches_are_alike, parts_say_what_holds_a_member,
-  parts_tell_members_apart, records_match,
+  Dimension, Id, Member, Origin, matches_are_alike, members_have_matches,
+  parts_say_what_holds_a_member, parts_tell_members_apart, records_match,
 }
 
 // A record has one member at each level, and each of those is inside the one above it.
@@ -283,4 +283,15 @@ pub proof fn matching_members_agree(first: Dimension, a: Id, second: Dimension, 
   }
 
   matches_are_alike(first, a, second, b)
+}
+
+// Every member has a match, unless it's a filler for records that only its own run has.
+pub proof fn members_match_between_runs(first: Dimension, id: Id, second: Dimension) {
+  require first.is_like(second), id.index < first.member_count()
+  claim first.has_match(id, second)
+    or (first.origin(id) is :filler_below(key)
+      and first.has_record(key)
+      and not second.has_record(key))
+
+  members_have_matches(first, id, second)
 }

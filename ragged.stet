@@ -301,6 +301,11 @@ pub spec fn Dimension.recorded_key(self, record: Size) -> Text {
   @tree.ancestry.hierarchy.members[@recorded(record)].key
 }
 
+// Some record is against the member that has this key.
+pub spec fn Dimension.has_record(self, key: Str) -> Bool {
+  any record in 0..@tree.leaves.size { @recorded_key(record) == key }
+}
+
 // The index of a record's member at `level`.
 pub spec fn Dimension.holder(self, record: Int, level: Int) -> Size {
   require 0 <= record < @tree.leaves.size, 0 <= level < @levels().size
@@ -379,6 +384,10 @@ pub spec fn Dimension.matches(self, id: Id, other: Dimension, other_id: Id) -> B
     and other_id.index < other.tree.nodes.size
     and @level(id) == other.level(other_id)
     and every key: Text { @is_made_of(id, key) == other.is_made_of(other_id, key) }
+}
+
+pub spec fn Dimension.has_match(self, id: Id, other: Dimension) -> Bool {
+  any index in 0..other.tree.nodes.size { @matches(id, other, Id { index }) }
 }
 
 // In the input, two records had the same ancestors at `level` and above it.

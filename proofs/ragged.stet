@@ -3,9 +3,10 @@
 part of ragged
 
 import ../node {
-  is_part, keys_decide_meeting, meeting_goes_upward, parts_give_the_lineage, should_meet,
+  ends_early, is_part, keys_decide_meeting, meeting_goes_upward, parts_give_the_lineage,
+  should_meet,
 }
-import ../tree { a_path_suits_its_member, paths_meet_in_one_node }
+import ../tree { a_path_suits_its_member, an_early_end_is_filled, paths_meet_in_one_node }
 import ../twins {
   twin, twins_have_the_same_ancestors, twins_have_the_same_parts, twins_skip_the_same_levels,
 }
@@ -145,4 +146,68 @@ proof fn an_original_matches_its_twin(first: Dimension, a: Id, second: Dimension
 
   matching_is_meeting(first, a, second, b)
   paths_meet_in_one_node(second.tree, twin(one, second.tree.ancestry.hierarchy, a.index), b.index)
+}
+
+// A member has a match if the other run has a node for its twin, at its level or below.
+proof fn has_match_above(first: Dimension, a: Id, second: Dimension, below: Size) {
+  require first.is_like(second), a.index < first.member_count(), below < second.member_count()
+
+  spec node = second.tree.nodes[below]
+
+  require node.level >= first.level(a)
+  require node.source
+    == twin(first.tree.ancestry.hierarchy, second.tree.ancestry.hierarchy, first.source(a))
+
+  claim first.has_match(a, second)
+
+  paths_match(first, a, second, Id { index: below }, first.level(a))
+}
+
+// A twin can't have a child that the member lacks, other than a filler.
+proof fn twins_end_together(first: Dimension, member: Size, second: Dimension) {
+  spec one = first.tree.ancestry.hierarchy
+  spec other = second.tree.ancestry.hierarchy
+
+  require first.is_like(second), member < one.members.size, ends_early(first.tree.nodes, member)
+
+  spec parent = twin(one, other, member)
+  claim ends_early(second.tree.nodes, parent)
+
+  prove every index, child in second.tree.nodes {
+    if child.kind is not :filler { child.parent != parent }
+  } by {
+    source = twin(other, one, child.source)
+    matched = Id { index: first.tree.above(source, child.level) }
+    paths_match(second, Id { index }, first, Id { index: source }, child.level)
+    matches_are_alike(second, Id { index }, first, matched)
+    if child.parent == parent and first.parent(matched) is some(above) {
+      an_original_matches_its_twin(second, Id { index: parent }, first, above)
+    }
+  }
+}
+
+internal proof fn members_have_matches(first: Dimension, a: Id, second: Dimension) {
+  require first.is_like(second), a.index < first.member_count()
+
+  spec one = first.tree.ancestry.hierarchy
+  spec node = first.tree.nodes[a.index]
+  spec key = one.members[node.source].key
+  claim first.has_match(a, second)
+    or (node.kind is :filler and first.has_record(key) and not second.has_record(key))
+
+  source = twin(one, second.tree.ancestry.hierarchy, node.source)
+  if node.kind is not :filler {
+    has_match_above(first, a, second, source)
+  } else {
+    prove every below, other in second.tree.nodes {
+      if other.source == source and other.level >= node.level { first.has_match(a, second) }
+    } by {
+      has_match_above(first, a, second, below)
+    }
+
+    if ends_early(first.tree.nodes, node.source) {
+      twins_end_together(first, node.source, second)
+      an_early_end_is_filled(second.tree, source, node.level)
+    }
+  }
 }

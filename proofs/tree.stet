@@ -79,3 +79,29 @@ pub proof fn a_path_suits_its_member(tree: Tree, last: Size, level: Int) {
     meeting_goes_upward(tree.ancestry.hierarchy, node.source, tree.nodes[last].source, level + 1)
   }
 }
+
+// A member with no other children is continued by a filler at each level below it.
+pub proof fn an_early_end_is_filled(tree: Tree, member: Size, level: Int) {
+  spec hierarchy = tree.ancestry.hierarchy
+
+  require member < hierarchy.members.size, ends_early(tree.nodes, member)
+  require hierarchy.members[member].level < level < hierarchy.levels.size
+  decreases level
+
+  claim any node in tree.nodes {
+    node.kind is :filler and node.source == member and node.level == level
+  }
+
+  if level > hierarchy.members[member].level + 1 {
+    an_early_end_is_filled(tree, member, level - 1)
+    prove every id, node in tree.nodes {
+      if node.kind is :filler and node.source == member and node.level == level - 1 {
+        id + 1 < tree.nodes.size
+          and tree.nodes[id + 1].source == member
+          and tree.nodes[id + 1].level == level
+      }
+    }
+  } else {
+    prove leads_down(hierarchy, tree.nodes, member)
+  }
+}
