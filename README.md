@@ -76,7 +76,7 @@ million records are evened out in about half a second (test/large.stet).
 
 ## What's proved
 For all input, as long as memory lasts:
-- Input is refused for the reasons above, and for no others.
+- Input is refused for the reasons above, and for no others. The `Problem` names a fault that it really has.
 - Every record has one member at each level, and each is the child of the one before.
 - `find` gives the member that has a key, or none if there's no such member. A record's path goes
   through the very member that it's against.
@@ -109,7 +109,7 @@ For all input, as long as memory lasts:
 The claims are in ragged.stet and proved.stet.
 
 ## What's only tested
-- What `label` returns for a new member, which `Problem` is reported, and the order of totals.
+- What `label` returns for a new member, which `Problem` is reported if there are several, and the order of totals.
 - That evening out a result again changes nothing.
 
 tests/rules.tests compares the package with a plain model, on every way to link six members on three

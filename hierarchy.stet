@@ -60,6 +60,7 @@ pub type Hierarchy {
 pub fn Hierarchy.new(levels: [Text], members: [Member]) -> Hierarchy fails Problem {
   claim succeeds == is_well_formed(levels, members)
   claim if succeeds { result.describes(levels, members) }
+  claim if fails Problem(problem) { problem.is_true_of(levels, members) }
 
   level_positions = positions_of(levels) catch e { fail :duplicate_level(e.name) }
   positions = positions_of(members.map(member => member.key)) catch e {
@@ -72,6 +73,16 @@ pub fn Hierarchy.new(levels: [Text], members: [Member]) -> Hierarchy fails Probl
 
   var entries = List<Entry>()
   for at, member in members {
+    // These keep the proof quick.
+    invariant entries.size == at
+    invariant every done, entry in entries {
+      entry.key == members[done].key
+        and entry.name == (members[done].name else members[done].key)
+        and entry.level == member_levels[done]
+        and entry.parents.size == members[done].parents.size
+        and every i, parent in entry.parents { positions.get(members[done].parents[i]) == parent }
+    }
+
     level = member_levels[at]
     parents = find_parents(member, level, positions, member_levels)
     entries.push(Entry { key: member.key, name: member.name else member.key, level, parents })
@@ -90,6 +101,7 @@ fn positions_of(names: [Text]) -> Map<Text, Size> fails Repeated {
     every i in 0..j { names[i] != names[j] }
   }
 
+  claim if fails Repeated(repeated) { is_repeated(names, repeated.name) }
   claim if succeeds {
     every name, at in result { at < names.size and names[at] == name }
   }
@@ -122,6 +134,16 @@ fn find_parents(
       and every i, parent in result { positions.get(member.parents[i]) == parent }
   }
 
+  claim if fails Problem(problem) {
+    any key in member.parents {
+      if positions.get(key) is some(parent) {
+        member_levels[parent] >= level and problem == :parent_not_above(member.key, key)
+      } else {
+        problem == :unknown_parent(member.key, key)
+      }
+    }
+  }
+
   member.parents.map(key => {
     parent = positions.get(key) else fail Problem.unknown_parent(member.key, key)
 
@@ -147,6 +169,31 @@ pub spec fn is_well_formed(levels: [Text], members: [Member]) -> Bool {
         }
       }
     }
+}
+
+// The levels and members really have this problem.
+pub spec fn Problem.is_true_of(self, levels: [Text], members: [Member]) -> Bool {
+  match self {
+    :duplicate_level(level) => is_repeated(levels, level)
+    :duplicate_member(key) => is_repeated(members.map(member => member.key), key)
+    :unknown_level(key, level) => not levels.has(level)
+      and any member in members { member.key == key and member.level == level }
+    :unknown_parent(key, parent) => (any member in members {
+      member.key == key and member.parents.has(parent)
+    }) and every member in members { member.key != parent }
+    :parent_not_above(key, parent) => any member in members {
+      member.key == key and member.parents.has(parent) and any other in members {
+        other.key == parent and not is_above(levels, other.level, member.level)
+      }
+    }
+    :unknown_member(_, _) => false
+  }
+}
+
+spec fn is_repeated(names: [Text], name: Str) -> Bool {
+  any j in 0..names.size {
+    names[j] == name and any i in 0..j { names[i] == name }
+  }
 }
 
 spec fn is_above(levels: [Text], upper: Str, lower: Str) -> Bool {

@@ -54,6 +54,15 @@ pub fn even_out(levels: [Text], members: [Member], records: [Text]) -> Dimension
 
   claim if succeeds { result.is_made_from(levels, members, records) }
 
+  // A refusal names something that's really wrong.
+  claim if fails Problem(problem) {
+    if problem is :unknown_member(record, key) {
+      records.get(record) == key and every member in members { member.key != key }
+    } else {
+      problem.is_true_of(levels, members)
+    }
+  }
+
   // A hierarchy that's already regular gets no new members, and keeps its keys, names and links.
   claim if succeeds and result.was_regular() {
     result.member_count() == members.size and every at, member in members {
