@@ -1,3 +1,5 @@
+import sim
+import tasks
 import ./helpers { member, places }
 
 fn ids(indexes: [Size]) -> List<Id> { indexes.map(index => Id { index }) }
@@ -161,4 +163,19 @@ test "a member's ancestors can be recovered without any record" {
   dimension = even_out(places, members, [])
   expect ids([0, 1, 2, 3]).map(id => dimension.ancestors(id))
     == [["Germany"], [], [], ["Baden", "Germany", "Switzerland"]]
+}
+
+type Mistake = record | level | id | too_few_amounts | too_many_amounts
+
+test "a caller's mistake panics, and doesn't give a wrong answer" {
+  sim.allow_panics(1)
+  mistake = each(Mistake.all)
+  dimension = even_out(["Country"], [member("Peru", "Country")], ["Peru"])
+  expect tasks.isolated(() => match mistake {
+    :record => dimension.path(1).size
+    :level => dimension.members_at(1).size
+    :id => dimension.label(Id { index: 1 }).size
+    :too_few_amounts => dimension.totals(0, []).size
+    :too_many_amounts => dimension.totals(0, [1, 2]).size
+  }) fails tasks.StopReport { .. }
 }

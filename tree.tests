@@ -2,6 +2,8 @@ import ./helpers { member, places }
 import ./hierarchy { Hierarchy, Member }
 
 fn tree_of(members: [Member], records: [Size] = []) -> Tree {
+  require every record in records { record < members.size }
+
   Tree(Ancestry(Hierarchy(places, members)), records)
 }
 
