@@ -100,7 +100,6 @@ pub fn Draft.link(edit self, member: Size) {
     // The path is in place down to `parent`, and none of the nodes that it still needs exists yet.
     invariant @can_continue(member, level, parent) and @lacks_nodes(member, level)
     invariant @nodes[member].parent is none
-    invariant every id in old @nodes.size..@nodes.size { @nodes[id].kind is not :filler }
     invariant if level == first_missing {
       @is_complete()
     } else {

@@ -180,8 +180,6 @@ pub fn Dimension.members_at(self, level: Size) -> List<Id> {
 
   var members = List<Id>()
   for index, node in @tree.nodes {
-    invariant every id in members { id.index < index }
-
     if node.level == level { members.push(Id { index }) }
   }
 

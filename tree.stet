@@ -6,8 +6,7 @@ import ./ancestry { Ancestry, belonging_is_transitive, belongs_to, is_ascending,
 import ./draft { Draft }
 import ./node {
   Node, agree, are_continued, are_distinct, are_filled_once, are_sound, ends_early, are_unchanged,
-  is_linked, is_part, leads_down, next_reached, meeting_goes_upward, parts_give_the_lineage,
-  should_meet, first_child,
+  is_linked, is_part, leads_down, next_reached, parts_give_the_lineage, should_meet, first_child,
 }
 
 pub type Tree {
@@ -54,8 +53,6 @@ pub fn Tree.new(take ancestry: Ancestry, records: [Size]) -> Tree {
   for member in 0..member_count {
     invariant every id in 0..member { is_linked(draft.nodes[id]) }
     invariant every id in member..member_count { draft.nodes[id].parent is none }
-    invariant every node in draft.nodes { node.kind is not :filler }
-    invariant draft.is_complete()
     invariant if hierarchy.is_regular(records) { are_unchanged(hierarchy, draft.nodes, member) }
 
     draft.link(member)
@@ -64,7 +61,6 @@ pub fn Tree.new(take ancestry: Ancestry, records: [Size]) -> Tree {
   ends = find_ends(draft.nodes, records)
   var leaf_of = List<Size>()
   for member in 0..member_count {
-    invariant every id in 0..member_count { is_linked(draft.nodes[id]) }
     invariant if hierarchy.is_regular(records) {
       are_unchanged(hierarchy, draft.nodes, member_count)
     }

@@ -51,6 +51,8 @@ pub proof fn twins_have_the_same_ancestors(
   claim belongs_to(first, member, other) == belongs_to(second, member_twin, other_twin)
 
   if belongs_to(first, member, other) { ancestors_carry_over(first, second, member, other) }
+
+  // The same goes the other way, since a member is its twin's twin.
   if belongs_to(second, member_twin, other_twin) {
     ancestors_carry_over(second, first, member_twin, other_twin)
   }
@@ -82,6 +84,8 @@ pub proof fn twins_skip_the_same_levels(
   claim next_reached(first, member, level) == next_reached(second, other, level)
 
   if reaches(first, member, level) { reaching_carries_over(first, second, member, level) }
+
+  // The same goes the other way.
   if reaches(second, other, level) { reaching_carries_over(second, first, other, level) }
   if level < first.members[member].level {
     twins_skip_the_same_levels(first, second, member, level + 1)
@@ -112,7 +116,6 @@ proof fn parts_carry_over(
   } by {
     ancestors_carry_over(second, first, member_twin, other)
     ancestors_carry_over(second, first, other, part_twin)
-    prove is_in_lineage(first, member, deciding, twin(second, first, other))
   }
 }
 

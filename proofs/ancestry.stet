@@ -28,11 +28,7 @@ proof fn has_last_link(hierarchy: Hierarchy, member: Size, ancestor: Size) {
 
   parents = hierarchy.members[member].parents
   if parents.first_where(parent => belongs_to(hierarchy, parent, ancestor)) is some(parent) {
-    prove belongs_to(hierarchy, member, member)
-    if parent != ancestor {
-      has_last_link(hierarchy, parent, ancestor)
-      belonging_is_transitive(hierarchy, member, parent)
-    }
+    if parent != ancestor { has_last_link(hierarchy, parent, ancestor) }
   }
 }
 
@@ -49,7 +45,6 @@ pub proof fn most_specific_implies_the_rest(
     is_most_specific(hierarchy, member, level, part) and belongs_to(hierarchy, part, other)
   }
 
-  prove belongs_to(hierarchy, other, other)
   prove every lower: Size {
     if is_in_lineage(hierarchy, member, level, lower)
         and lower != other

@@ -58,11 +58,13 @@ proof fn paths_match(first: Dimension, a: Id, second: Dimension, b: Id, level: S
   spec above_b = Id { index: second.tree.above(b.index, level) }
   claim first.matches(above_a, second, above_b)
 
+  // The same keys explain each of these in turn: `above_a`, a's member, its twin, b's member and
+  // `above_b`.
   a_path_suits_its_member(first.tree, a.index, level)
+  a_path_suits_its_member(second.tree, b.index, level)
   keys_decide_meeting(one, first.source(above_a), first.source(a), level)
   twins_have_the_same_parts(one, other, first.source(a), level)
   keys_decide_meeting(other, twin(one, other, first.source(a)), second.source(b), level)
-  a_path_suits_its_member(second.tree, b.index, level)
   keys_decide_meeting(other, second.source(above_b), second.source(b), level)
 }
 

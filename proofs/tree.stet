@@ -49,7 +49,6 @@ pub proof fn paths_meet_in_one_node(tree: Tree, a: Size, b: Size) {
 
   hierarchy = tree.ancestry.hierarchy
   if tree.nodes[a].kind is :gap {
-    prove tree.nodes[b].kind is :gap
     paths_meet_in_one_node(
       tree,
       first_child(hierarchy, a, tree.nodes[a]),
@@ -76,7 +75,6 @@ pub proof fn a_path_suits_its_member(tree: Tree, last: Size, level: Int) {
   if level < tree.nodes[last].level and node.is_placeholder() {
     above_goes_by_parents(tree, last, level + 1)
     a_path_suits_its_member(tree, last, level + 1)
-    meeting_goes_upward(tree.ancestry.hierarchy, node.source, tree.nodes[last].source, level + 1)
   }
 }
 
@@ -92,16 +90,5 @@ pub proof fn an_early_end_is_filled(tree: Tree, member: Size, level: Int) {
     node.kind is :filler and node.source == member and node.level == level
   }
 
-  if level > hierarchy.members[member].level + 1 {
-    an_early_end_is_filled(tree, member, level - 1)
-    prove every id, node in tree.nodes {
-      if node.kind is :filler and node.source == member and node.level == level - 1 {
-        id + 1 < tree.nodes.size
-          and tree.nodes[id + 1].source == member
-          and tree.nodes[id + 1].level == level
-      }
-    }
-  } else {
-    prove leads_down(hierarchy, tree.nodes, member)
-  }
+  if level > hierarchy.members[member].level + 1 { an_early_end_is_filled(tree, member, level - 1) }
 }
