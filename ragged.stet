@@ -53,6 +53,9 @@ pub fn even_out(levels: [Text], members: [Member], records: [Text]) -> Dimension
     })
 
   claim if succeeds { result.is_made_from(levels, members, records) }
+  claim if succeeds {
+    result.levels() == levels and result.record_count() == records.size
+  }
 
   // A refusal names something that's really wrong.
   claim if fails Problem(problem) {
@@ -302,6 +305,7 @@ pub spec fn Dimension.recorded(self, record: Size) -> Size {
   @tree.nodes[@tree.leaves[record]].source
 }
 
+// The key of the original member that a record is against.
 pub spec fn Dimension.recorded_key(self, record: Size) -> Text {
   require record < @tree.leaves.size
 
@@ -393,6 +397,7 @@ pub spec fn Dimension.matches(self, id: Id, other: Dimension, other_id: Id) -> B
     and every key: Text { @is_made_of(id, key) == other.is_made_of(other_id, key) }
 }
 
+// Some member of the other run matches this one.
 pub spec fn Dimension.has_match(self, id: Id, other: Dimension) -> Bool {
   any index in 0..other.tree.nodes.size { @matches(id, other, Id { index }) }
 }
