@@ -6,10 +6,7 @@
 
 part proofs/node
 
-import ./ancestry {
-  belonging_is_transitive, belongs_to, is_in_lineage, is_most_specific,
-  most_specific_implies_the_rest,
-}
+import ./ancestry { belongs_to, is_most_specific }
 import ./hierarchy { Hierarchy }
 
 // A gap is a placeholder above a member, and a filler is one below it.

@@ -2,11 +2,11 @@
 
 part proofs/tree
 
-import ./ancestry { Ancestry, belonging_is_transitive, belongs_to, is_ascending, is_in_lineage }
+import ./ancestry { Ancestry, is_ascending }
 import ./draft { Draft }
 import ./node {
-  Node, agree, are_continued, are_distinct, are_filled_once, are_sound, ends_early, are_unchanged,
-  is_linked, is_part, leads_down, next_reached, parts_give_the_lineage, should_meet, first_child,
+  Node, agree, are_continued, are_distinct, are_filled_once, are_sound, are_unchanged, ends_early,
+  is_linked, is_part, leads_down, next_reached,
 }
 
 pub type Tree {

@@ -2,6 +2,8 @@
 
 part of node
 
+import ../ancestry { belonging_is_transitive, is_in_lineage, most_specific_implies_the_rest }
+
 // The parts say just what a member's lineage is, at `level` and above it.
 pub proof fn parts_give_the_lineage(hierarchy: Hierarchy, member: Size, level: Int, other: Size) {
   require member < hierarchy.members.size, other < hierarchy.members.size
@@ -69,6 +71,7 @@ pub proof fn meeting_goes_upward(hierarchy: Hierarchy, a: Size, b: Size, level: 
   claim should_meet(hierarchy, a, b, level - 1)
 }
 
+// The same holds of the parts' keys, which are what an origin lists.
 pub proof fn keys_decide_meeting(hierarchy: Hierarchy, a: Size, b: Size, level: Int) {
   require a < hierarchy.members.size, b < hierarchy.members.size
   claim should_meet(hierarchy, a, b, level) == every key: Text {

@@ -2,6 +2,9 @@
 
 part of tree
 
+import ../ancestry { belonging_is_transitive, belongs_to, is_in_lineage }
+import ../node { first_child, parts_give_the_lineage, should_meet }
+
 // With just one part, it would stand for the same thing as that original member does.
 proof fn a_combined_node_has_two_parts(tree: Tree, id: Size) {
   require id < tree.nodes.size, tree.nodes[id].kind is :combined
@@ -35,7 +38,7 @@ proof fn a_combined_node_has_two_parts(tree: Tree, id: Size) {
   }
 }
 
-// Two nodes are never where the paths of their members should have met.
+// Where two members' paths should meet, there's just one node for both.
 pub proof fn paths_meet_in_one_node(tree: Tree, a: Size, b: Size) {
   require a < tree.nodes.size, b < tree.nodes.size, tree.nodes[a].level == tree.nodes[b].level
   require should_meet(
