@@ -6,6 +6,9 @@
   still group them, but couldn't split a placeholder that they shared.
 - **Can a record name several members?** We assume that it names one. To file a record under two
   categories, give it a member, such as a product, that has both as parents.
+- **Should an origin's keys come sorted?** They follow the order of the input's members, as labels do,
+  so a caller has to sort them to match members between runs. Sorting them in the package would save
+  that step, but would change what `origin` returns today.
 
 ## What must always hold
 1. Every record has exactly one member at each level, and each of those is inside the one above it.
@@ -14,6 +17,9 @@
 4. A placeholder is never shared by unrelated branches.
 5. A hierarchy that's already regular comes back unchanged.
 6. Records that have the same ancestors are reported together, and not split over look-alike members.
+7. The result is regular: no member skips a level, and every member above the lowest has a child.
+8. A member's origin tells me what it stands for and what it's under.
+9. Putting the input in another order doesn't change which members there are, or where a record goes.
 
 ## Other rules
 - Keys and level names are compared exactly, with no trimming or folding of case. They may be empty.

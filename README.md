@@ -75,42 +75,58 @@ Time and memory grow with the number of ancestors that each member has. A millio
 million records are evened out in about half a second (test/large.stet).
 
 ## What's proved
-For all input, as long as memory lasts:
-- Input is refused for the reasons above, and for no others. The `Problem` names a fault that it really has.
-- Every record has one member at each level, and each is the child of the one before.
-- `find` gives the member that has a key, or none if there's no such member. A record's path goes
-  through the very member that it's against.
-- The result is regular: every member below the top has a parent on the level just above it, and every
+These hold for all input, as long as memory lasts. The claims are in ragged.stet and proved.stet.
+
+**Input**
+- Input is refused for the reasons above, and for no others. The `Problem` names a fault that it has.
+- An original member keeps its key, level and name: `find` gives it for its key, its `origin` and
+  `stands_for` give just that key, and its `label` is its name, or else its key. No other key is found.
+- A regular hierarchy whose records are at the lowest level gets no new members, and keeps its links too.
+
+**Paths and totals**
+- The result is regular. Every member below the top has a parent on the level just above it, and every
   member above the lowest level has a child.
+- Every record has one member at each level, and each is the child of the one before. One of them is
+  the very member that the record is against.
 - Each member's total is the sum of its own records' amounts, and every level has the same grand total.
-- Along a record's path, `stands_for` gives exactly its original member and that member's ancestors.
-  `ancestors` gives exactly the ancestors that an original member had.
-- For any member, `stands_for` and `ancestors` give exactly the keys in its `origin` and their ancestors
-  in the input, at its level and above it. No key in an origin is an ancestor of another. `ancestors` also
-  gives exactly what the member's parent stands for or is under.
-- An origin is `:original(key)` just for the member that `find(key)` gives, and is a gap or a filler just
-  when `is_placeholder` is true. A gap lists the same keys as its child, and a filler names the original
-  member that it continues. A combined member lists at least two keys.
-- No two members of a level have the same keys in their origins.
-- `origin`, `stands_for`, `ancestors` and `members_at` list nothing twice, and keep the order of the input.
+- Where a record has no placeholder, another shares its member exactly when they had the same
+  ancestors from that level up.
+
+**Placeholders**
 - A record has a placeholder just where it had no member or ancestor. No placeholder has two children,
   and one at the lowest level only holds records that are against the same member.
 - No filler is needless: its member has records, or it's its parent's only child.
-- Where a record has no placeholder, another shares its member exactly when they had the same
-  ancestors from that level up.
-- Two runs on the same levels, members and links, in any order, take records that are against the same
-  key through members whose origins have the same keys. Members that match like that are of the same
-  kind, stand for the same keys, and have the same ancestors and matching parents. Every member has a
-  match, except a filler whose member has records in only that run.
-- A regular hierarchy whose records are at the lowest level gets no new members, and keeps its keys,
-  names and links. In any hierarchy, an original member's `origin` and `stands_for` give just its key, and
-  its `label` is its name, or its key if it has none.
 
-The claims are in ragged.stet and proved.stet.
+**The mapping**
+- Along a record's path, `stands_for` gives exactly its original member and that member's ancestors.
+  `ancestors` gives exactly the ancestors that an original member had. For any member, it gives exactly
+  what that member's parent stands for or is under.
+- Take the keys in any member's `origin`, and add their ancestors in the input. `stands_for` gives
+  exactly those that are at the member's level, and `ancestors` those that are above it.
+- An origin is `:original(key)` just for the member that `find(key)` gives, and is a gap or a filler just
+  when `is_placeholder` is true. A combined member lists at least two keys, a gap lists the same keys as
+  its child, and a filler names the member that it continues. No key in an origin is an ancestor of another.
+- `origin`, `stands_for` and `ancestors` list keys in the order of the input, and `members_at` lists Ids
+  by their index. None of them lists anything twice.
+
+**Between runs** on the same levels, members and links, in any order. Two members *match* if they're at
+the same level and their origins have the same keys, in any order.
+- Within one run, a member only matches itself.
+- Every member has a match, except a filler whose member has records in only that run.
+- Members that match have the same kind of origin, stand for the same keys, and have the same ancestors
+  and matching parents. Records that are against the same key go through matching members.
+
+Nothing is proved about two runs whose levels, members or links differ.
 
 ## What's only tested
-- What `label` returns for a new member, which `Problem` is reported if there are several, and the order of totals.
+- The labels of new members, the wording of a `Problem`, and the order of `totals`.
+- That adding up by `stands_for` gives an original member's old total, and that matching members have
+  the same totals.
 - That evening out a result again changes nothing.
+- That very large, wide and deep hierarchies finish (test/large.stet). No limit on time or memory is proved.
+
+The range of a level, a record or an Id, and the number of amounts, are checked on every call.
 
 tests/rules.tests compares the package with a plain model, on every way to link six members on three
-levels, two to a level, and on random hierarchies of up to six levels.
+levels, two to a level, and on random hierarchies of up to six levels. The random ones have names and
+repeated parents, and come in any order.
