@@ -1,6 +1,6 @@
 // Checks that a report's calls are quick. A slow one fails here by running out of time.
 
-import ragged { Member, even_out }
+import ragged { Dimension, Member, even_out }
 
 test "every sale can be labeled, though its brand is in many stores" {
   stores = List.filled_by(20_000, n => "s{n}")
@@ -11,5 +11,41 @@ test "every sale can be labeled, though its brand is in many stores" {
   dimension = even_out(["Store", "Brand", "Product"], members, List.filled(200_000, "Anvil"))
   for record in 0..dimension.record_count() {
     expect dimension.label(dimension.member_of(record, 2)) == "Anvil"
+  }
+}
+
+// Two brands are in each of 100,000 stores. Below the stores, the records' paths have every kind of
+// member, and each of those has 100,000 ancestors but is made of just one or two keys.
+fn widely_sold() -> Dimension {
+  stores = List.filled_by(100_000, n => "s{n}")
+  var members = stores.map(key => Member { key, level: "Store" })
+  members.extend([
+    Member { key: "Acme", level: "Brand", parents: stores },
+    Member { key: "Zenith", level: "Brand", parents: stores },
+    Member { key: "Anvil", level: "Product", parents: ["Acme"] },
+    Member { key: "Gift set", level: "Product", parents: ["Acme", "Zenith"] },
+  ])
+
+  even_out(["Store", "Aisle", "Brand", "Product"], members, ["Anvil", "Gift set", "Acme"])
+}
+
+type Call = label | origin | stands_for | is_placeholder | parent
+
+test "a short answer is quick for any kind of member, however many ancestors it has" {
+  call = each(Call.all)
+  dimension = widely_sold()
+  for sale in 0..50_000 {
+    for id in dimension.path(sale % dimension.record_count())[1..] {
+      expect match call {
+        :label => dimension.label(id).size < 40
+        :origin => dimension.origin(id) is :original(_)
+          | :filler_below(_)
+          | :combined([_, _])
+          | :gap_above([_] | [_, _])
+        :stands_for => dimension.stands_for(id).size <= 2
+        :is_placeholder => dimension.is_placeholder(id) or dimension.level(id) > 1
+        :parent => dimension.parent(id) is not none
+      }
+    }
   }
 }
