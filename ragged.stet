@@ -233,8 +233,8 @@ pub fn Dimension.stands_for(self, id: Id) -> List<Text> {
 
   claim @are_in_order(result)
 
-  node = @tree.nodes[id.index]
-  @keys(@tree.ancestry.at_level(node.source, node.level))
+  if @is_placeholder(id) { return [] }
+  @keys(@tree.parts(id.index).filter(part => @entry(part).level == @level(id)))
 }
 
 // Returns the keys of the original members at higher levels that this one is under, directly or

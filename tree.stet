@@ -4,6 +4,7 @@ part proofs/tree
 
 import ./ancestry { Ancestry, is_ascending }
 import ./draft { Draft }
+import ./hierarchy { Hierarchy }
 import ./node {
   Node, agree, are_continued, are_distinct, are_filled_once, are_sound, are_unchanged, ends_early,
   is_linked, is_part, leads_down, next_reached,
@@ -15,6 +16,8 @@ pub type Tree {
   pub readonly nodes: List<Node>,
   // Each record's node at the lowest level.
   pub readonly leaves: List<Size>,
+  // Each combined node's parts, which are too slow to work out whenever they're asked for.
+  combinations: Map<Size, List<Size>>,
 }
   claim are_sound(@ancestry.hierarchy, @nodes)
   claim are_distinct(@ancestry.hierarchy, @nodes)
@@ -36,6 +39,27 @@ pub type Tree {
       and @nodes[leaf].level + 1 == @ancestry.hierarchy.levels.size
       and @nodes[leaf].kind is :original | :filler
   }
+  claim are_listed(@ancestry.hierarchy, @nodes, @combinations)
+
+// The list has just the parts of this node, in the order of the input.
+spec fn are_parts_of(hierarchy: Hierarchy, node: Node, parts: [Size]) -> Bool {
+  is_ascending(parts) and every part: Size {
+    parts.has(part) == is_part(hierarchy, node.source, node.level, part)
+  }
+}
+
+// Each combined node's parts are in `combinations`.
+spec fn are_listed(
+  hierarchy: Hierarchy,
+  nodes: [Node],
+  combinations: Map<Size, List<Size>>,
+) -> Bool {
+  every id, node in nodes {
+    if node.kind is :combined {
+      combinations.get(id) is some(parts) and are_parts_of(hierarchy, node, parts)
+    }
+  }
+}
 
 // `records` has the member that each record is against.
 pub fn Tree.new(take ancestry: Ancestry, records: [Size]) -> Tree {
@@ -88,7 +112,24 @@ pub fn Tree.new(take ancestry: Ancestry, records: [Size]) -> Tree {
   }
 
   (kept, nodes) = draft.finish()
-  Tree { ancestry: kept, nodes, leaves: records.map(member => leaf_of[member]) }
+  combinations = list_combinations(kept, nodes)
+  Tree { ancestry: kept, nodes, leaves: records.map(member => leaf_of[member]), combinations }
+}
+
+fn list_combinations(ancestry: Ancestry, nodes: [Node]) -> Map<Size, List<Size>> {
+  proved require are_sound(ancestry.hierarchy, nodes)
+  claim are_listed(ancestry.hierarchy, nodes, result)
+
+  var combinations = Map<Size, List<Size>>()
+  for id, node in nodes {
+    invariant are_listed(ancestry.hierarchy, nodes[..id], combinations)
+
+    if node.kind is :combined {
+      combinations[id] = ancestry.most_specific(node.source, node.level)
+    }
+  }
+
+  combinations
 }
 
 // The node at `level` on the way from the top to `last`.
@@ -163,19 +204,20 @@ pub fn Tree.parts(self, id: Size) -> List<Size> {
     a_combined_node_has_two_parts(self, id)
   }
 
-  node = @nodes[id]
-  var level = node.level
-  if node.kind is :gap {
-    while level < @nodes[node.source].level and @ancestry.at_level(node.source, level).is_empty() {
-      invariant level <= @nodes[node.source].level
-      invariant next_reached(@ancestry.hierarchy, node.source, level)
-        == next_reached(@ancestry.hierarchy, node.source, node.level)
+  // The nodes that were made for one member are numbered in a row, from the top down.
+  source = @nodes[id].source
+  var below = id
+  while @nodes[below].kind is :gap {
+    invariant below < @nodes.size and @nodes[below].source == source
+    invariant @nodes[id].level <= @nodes[below].level
+    invariant next_reached(@ancestry.hierarchy, source, @nodes[below].level)
+      == next_reached(@ancestry.hierarchy, source, @nodes[id].level)
+    decreases @ancestry.hierarchy.levels.size - @nodes[below].level
 
-      level += 1
-    }
+    below = if @nodes[below].level + 1 == @nodes[source].level { source } else { below + 1 }
   }
 
-  @ancestry.most_specific(node.source, level)
+  if @nodes[below].kind is :combined { @combinations[below] } else { [source] }
 }
 
 // Says for each node whether a path ends there, because it has no children or it has a record. This
