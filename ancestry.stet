@@ -120,7 +120,7 @@ pub fn Ancestry.at_level(self, member: Size, level: Size) -> List<Size> {
 }
 
 // Returns the shortest list that implies all of `down_to(member, level)`, by leaving out each
-// member that's a parent of another.
+// member that's an ancestor of another.
 pub fn Ancestry.most_specific(self, member: Size, level: Size) -> List<Size> {
   proved require member < @hierarchy.members.size
   claim is_ascending(result)
@@ -129,27 +129,30 @@ pub fn Ancestry.most_specific(self, member: Size, level: Size) -> List<Size> {
   }
 
   lineage = @down_to(member, level)
+
+  // Starting at the bottom means that only the members of the result have their ancestors read.
+  ranked = lineage.map(other => (-@hierarchy.members[other].level, other))
+  bottom_up = ranked.sorted().map(((_, other)) => other)
   var implied = Set<Size>()
-  for at, other in lineage {
-    invariant every parent: Size {
-      implied.has(parent) == any i in 0..at { @hierarchy.members[lineage[i]].parents.has(parent) }
+  for at, other in bottom_up {
+    invariant every above: Size {
+      implied.has(above) == any i in 0..at {
+        bottom_up[i] != above and belongs_to(@hierarchy, bottom_up[i], above)
+      }
     }
 
-    implied.extend(@hierarchy.members[other].parents)
-  }
-
-  prove every other in lineage {
-    every part: Size {
-      if part != other and belongs_to(@hierarchy, other, part) { implied.has(part) }
-    }
-  } by {
-    has_last_link(@hierarchy, other, part)
-    belonging_is_transitive(@hierarchy, member, other)
-  }
-
-  prove every other in lineage {
-    every parent in @hierarchy.members[other].parents {
-      belongs_to(@hierarchy, parent, parent) and belongs_to(@hierarchy, other, parent)
+    if implied.has(other) {
+      prove every i in 0..at {
+        if belongs_to(@hierarchy, bottom_up[i], other) {
+          every above: Size {
+            if belongs_to(@hierarchy, other, above) { belongs_to(@hierarchy, bottom_up[i], above) }
+          }
+        }
+      } by {
+        belonging_is_transitive(@hierarchy, bottom_up[i], other)
+      }
+    } else {
+      implied.extend(@lineages[other].filter(above => above != other))
     }
   }
 

@@ -16,22 +16,6 @@ pub proof fn belonging_is_transitive(hierarchy: Hierarchy, member: Size, middle:
   }
 }
 
-// The way up to an ancestor ends with a link to it.
-proof fn has_last_link(hierarchy: Hierarchy, member: Size, ancestor: Size) {
-  require member < hierarchy.members.size,
-    member != ancestor,
-    belongs_to(hierarchy, member, ancestor)
-  decreases hierarchy.members[member].level
-  claim any child: Size {
-    belongs_to(hierarchy, member, child) and hierarchy.members[child].parents.has(ancestor)
-  }
-
-  parents = hierarchy.members[member].parents
-  if parents.first_where(parent => belongs_to(hierarchy, parent, ancestor)) is some(parent) {
-    if parent != ancestor { has_last_link(hierarchy, parent, ancestor) }
-  }
-}
-
 // Leaving out all but the most specific members loses nothing.
 pub proof fn most_specific_implies_the_rest(
   hierarchy: Hierarchy,

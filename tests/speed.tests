@@ -49,3 +49,22 @@ test "a short answer is quick for any kind of member, however many ancestors it 
     }
   }
 }
+
+test "evening out doesn't follow every link again for each combined member" {
+  // There are a million links above the brands, and 3,160 pairs of brands.
+  regions = List.filled_by(1000, n => "r{n}")
+  stores = List.filled_by(1000, n => "s{n}")
+  var members = regions.map(key => Member { key, level: "Region" })
+  members.extend(stores.map(key => Member { key, level: "Store", parents: regions }))
+  members.push(Member { key: "Acme", level: "Maker", parents: stores })
+  for a in 0..80 {
+    members.push(Member { key: "b{a}", level: "Brand", parents: ["Acme"] })
+    for b in 0..a {
+      members.push(Member { key: "p{a}.{b}", level: "Product", parents: ["b{a}", "b{b}"] })
+    }
+  }
+
+  dimension = even_out(["Region", "Store", "Maker", "Brand", "Product"], members, ["p7.3"])
+  expect dimension.members_at(3).count(id => dimension.origin(id) is :combined(_)) == 3160
+  expect dimension.origin(dimension.member_of(0, 3)) == :combined(["b3", "b7"])
+}
