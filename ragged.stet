@@ -47,6 +47,7 @@ pub type Dimension { tree: Tree }
 // Makes a hierarchy regular. `levels` has the levels' names from the top down, `members` may be in
 // any order, and `records` has the key of the member that each record is against, at any level.
 pub fn even_out(levels: [Text], members: [Member], records: [Text]) -> Dimension fails Problem {
+  claim never panics
   claim succeeds
     == (is_well_formed(levels, members) and every key in records {
       any member in members { member.key == key }
@@ -127,6 +128,7 @@ pub fn Dimension.member_of(self, record: Size, level: Size) -> Id {
 // with no records has 0. The totals are wider than the amounts so that they can't overflow.
 pub fn Dimension.totals(self, level: Size, amounts: [Int]) -> Map<Id, i128> {
   require level < @levels().size, amounts.size == @record_count()
+  claim never panics
 
   // Every level has the same grand total.
   claim result.values().sum() == amounts.sum()
@@ -162,6 +164,7 @@ pub fn Dimension.totals(self, level: Size, amounts: [Int]) -> Map<Id, i128> {
 
 // Returns the original member that has this key.
 pub fn Dimension.find(self, key: Str) -> Id? {
+  claim never panics
   spec given = @tree.ancestry.hierarchy
   claim every id: Id {
     (result == id) == (id.index < given.members.size and given.members[id.index].key == key)
@@ -173,6 +176,7 @@ pub fn Dimension.find(self, key: Str) -> Id? {
 // Returns a level's original members in the order that they were given, and then its new ones.
 pub fn Dimension.members_at(self, level: Size) -> List<Id> {
   require level < @levels().size
+  claim never panics
   claim every id: Id {
     result.has(id) == (id.index < @member_count() and @level(id) == level)
   }
@@ -191,6 +195,7 @@ pub fn Dimension.members_at(self, level: Size) -> List<Id> {
 
 pub fn Dimension.level(self, id: Id) -> Size {
   require id.index < @member_count()
+  claim never panics
 
   @tree.nodes[id.index].level
 }
@@ -198,18 +203,21 @@ pub fn Dimension.level(self, id: Id) -> Size {
 // Returns a member's one parent, or none if it's at the top level.
 pub fn Dimension.parent(self, id: Id) -> Id? {
   require id.index < @member_count()
+  claim never panics
 
   Id { index: try @tree.nodes[id.index].parent }
 }
 
 pub fn Dimension.is_placeholder(self, id: Id) -> Bool {
   require id.index < @member_count()
+  claim never panics
 
   @tree.nodes[id.index].is_placeholder()
 }
 
 pub fn Dimension.origin(self, id: Id) -> Origin {
   require id.index < @member_count()
+  claim never panics
   claim every key: Text { result.keys().has(key) == @is_made_of(id, key) }
   claim @are_in_order(result.keys())
   claim if result is :combined(keys) { keys.size >= 2 }
@@ -227,6 +235,7 @@ pub fn Dimension.origin(self, id: Id) -> Origin {
 // that they were given. A placeholder has none.
 pub fn Dimension.stands_for(self, id: Id) -> List<Text> {
   require id.index < @member_count()
+  claim never panics
   claim every key: Text {
     result.has(key) == (@is_inside(id, key) and @level_of(key) == @level(id))
   }
@@ -241,6 +250,7 @@ pub fn Dimension.stands_for(self, id: Id) -> List<Text> {
 // not, in the order that they were given.
 pub fn Dimension.ancestors(self, id: Id) -> List<Text> {
   require id.index < @member_count()
+  claim never panics
 
   claim every key: Text {
     result.has(key) == (@is_inside(id, key) and @level_of(key) < @level(id))
@@ -267,6 +277,7 @@ pub fn Dimension.ancestors(self, id: Id) -> List<Text> {
 // Returns a name for people to read. Two members can have the same label, so group them by Id.
 pub fn Dimension.label(self, id: Id) -> Text {
   require id.index < @member_count()
+  claim never panics
 
   // An original member keeps its name.
   spec given = @tree.ancestry.hierarchy
