@@ -173,6 +173,18 @@ pub proof fn no_filler_is_needless(
   claim if dimension.origin(filler) is :filler_below(key) { other == filler or records.has(key) }
 }
 
+// A combined member or a gap is only there to lead down to an original member, so none is needless.
+pub proof fn no_combination_or_gap_is_needless(dimension: Dimension, id: Id) {
+  require id.index < dimension.member_count()
+  require dimension.origin(id) is :combined(_) | :gap_above(_)
+  claim any index in 0..dimension.member_count() { dimension.parent(Id { index }) == id }
+  claim every index in 0..dimension.member_count() {
+    if dimension.parent(Id { index }) == id {
+      dimension.origin(Id { index }) is not :filler_below(_)
+    }
+  }
+}
+
 // No two branches meet at a placeholder.
 pub proof fn a_placeholder_has_one_child(dimension: Dimension, a: Id, b: Id, parent: Id) {
   require a.index < dimension.member_count(), b.index < dimension.member_count()
