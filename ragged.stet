@@ -148,6 +148,7 @@ pub fn Dimension.totals(self, level: Size, amounts: [Int]) -> Map<Id, i128> {
   }
 
   for record, amount in amounts {
+    // The claims hold of the records so far, and no total has come near overflowing.
     invariant totals.values().sum() == amounts[..record].sum()
     invariant every _, total in totals { -(record << 63) <= total <= record << 63 }
     invariant every id: Id {

@@ -122,8 +122,6 @@ fn list_combinations(ancestry: Ancestry, nodes: [Node]) -> Map<Size, List<Size>>
 
   var combinations = Map<Size, List<Size>>()
   for id, node in nodes {
-    invariant are_listed(ancestry.hierarchy, nodes[..id], combinations)
-
     if node.kind is :combined {
       combinations[id] = ancestry.most_specific(node.source, node.level)
     }

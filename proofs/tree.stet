@@ -58,6 +58,7 @@ pub proof fn paths_meet_in_one_node(tree: Tree, a: Size, b: Size) {
       first_child(hierarchy, b, tree.nodes[b]),
     )
   } else if tree.nodes[a].kind is :filler {
+    // Both continue the same member, which has just one filler at each level.
     prove tree.nodes[b].kind is :filler
     prove belongs_to(hierarchy, tree.nodes[a].source, tree.nodes[a].source)
     prove belongs_to(hierarchy, tree.nodes[b].source, tree.nodes[b].source)
