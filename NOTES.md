@@ -9,6 +9,16 @@
 - **Should an origin's keys come sorted?** They follow the order of the input's members, as labels do,
   so a caller has to sort them to match members between runs. Sorting them in the package would save
   that step, but would change what `origin` returns today.
+- **Do members ever have thousands of ancestors?** Each member keeps a list of all of its own, at 8 bytes
+  apiece. So 200,000 products whose brands are in 2,000 stores take 3.2 GB, and a million would take
+  about 16 GB. We assume that they don't. Members with one parent could share its list, at the price
+  of more complicated code and proofs.
+- **Should a Dimension refuse another one's Id?** It only checks the index, so if the members are
+  reordered, a saved Id for "(no Province: Berlin)" can silently give "(no Province: Hamburg)". An Id
+  could name its Dimension, but callers could then no longer make one from a position.
+- **Should members match between runs when the links have changed?** They do today. If Berlin moves to
+  another country, its placeholder has the same level and origin as before, so a comparison of two runs
+  hides the move unless it compares `ancestors` too.
 
 ## What must always hold
 1. Every record has exactly one member at each level, and each of those is inside the one above it.
@@ -17,6 +27,7 @@
 4. A placeholder is never shared by unrelated branches.
 5. A hierarchy that's already regular comes back unchanged.
 6. Records that have the same ancestors are reported together, and not split over look-alike members.
+   Placeholders are the exception: two cities that both lack a province get one each.
 7. The result is regular: no member skips a level, and every member above the lowest has a child.
 8. A member's origin tells me what it stands for and what it's under.
 9. Putting the input in another order doesn't change which members there are, or where a record goes.

@@ -62,40 +62,45 @@ It returns a `Dimension`, in which levels and records are numbered from 0, and m
 | `find(key)`, `members_at(level)`, `level(id)`, `parent(id)` | The regular hierarchy itself |
 | `levels()`, `member_count()`, `record_count()` | Its level names and sizes |
 
-An original member's `id.index` is its position in `members`. A new member's Id only means something
-in the Dimension that it came from. A level, record or Id that's out of range panics, as does the
-wrong number of amounts.
+An original member's `id.index` is its position in `members`. **Use an Id only with the Dimension that
+it came from,** since another will take it for whichever member has that index. A level, record or Id
+that's out of range panics, as does the wrong number of amounts.
 
 To match members between runs on the same hierarchy, use their level and `origin`, **with the origin's
 keys sorted.** Keys and labels follow the order of `members`, so one run can have
 `:combined(["Books", "Toys"])` where another has `:combined(["Toys", "Books"])`. If the records differ,
 a `:filler_below` may be in just one run. If the levels or links differ, a match may have other ancestors.
 
-Time and memory grow with the number of ancestors that each member has. A million products with two
-million records are evened out in about half a second (test/large.stet).
+A million products with two million records are evened out in about half a second (test/large.stet).
+The time and memory that `even_out` takes grow with the number of levels, and with the ancestors of each
+member's parents. A million products that have 200 ancestors each take about 4 s and 2.5 GB. After that,
+`label`, `origin` and `stands_for` are quick however many ancestors a member has.
 
 ## What's proved
-These hold for all input, as long as memory lasts. The claims are in ragged.stet and proved.stet.
+These hold for all input, as long as memory lasts. No call panics if its arguments are in range. The
+claims are in ragged.stet and proved.stet.
 
 **Input**
 - Input is refused for the reasons above, and for no others. The `Problem` names a fault that it has.
 - An original member keeps its key, level and name: `find` gives it for its key, its `origin` and
   `stands_for` give just that key, and its `label` is its name, or else its key. No other key is found.
 - A regular hierarchy whose records are at the lowest level gets no new members, and keeps its links too.
+  In a *regular* one, every member below the top lists just one parent, on the level just above it, and
+  every member above the lowest level has a child.
 
 **Paths and totals**
-- The result is regular. Every member below the top has a parent on the level just above it, and every
-  member above the lowest level has a child.
+- The result is regular.
 - Every record has one member at each level, and each is the child of the one before. One of them is
   the very member that the record is against.
 - Each member's total is the sum of its own records' amounts, and every level has the same grand total.
 - Where a record has no placeholder, another shares its member exactly when they had the same
   ancestors from that level up.
 
-**Placeholders**
+**New members**
 - A record has a placeholder just where it had no member or ancestor. No placeholder has two children,
   and one at the lowest level only holds records that are against the same member.
 - No filler is needless: its member has records, or it's its parent's only child.
+- No combined member or gap is needless: each leads down to an original member.
 
 **The mapping**
 - Along a record's path, `stands_for` gives exactly its original member and that member's ancestors.
@@ -122,8 +127,9 @@ Nothing is proved about two runs whose levels, members or links differ.
 - The labels of new members, the wording of a `Problem`, and the order of `totals`.
 - That adding up by `stands_for` gives an original member's old total, and that matching members have
   the same totals.
-- That evening out a result again changes nothing.
-- That very large, wide and deep hierarchies finish (test/large.stet). No limit on time or memory is proved.
+- That evening out a result again changes nothing, and that a link that says nothing new adds no member.
+- That very large, wide and deep hierarchies finish (test/large.stet), and that a member with many
+  ancestors is quick to explain (tests/speed.tests). No limit on time or memory is proved.
 
 The range of a level, a record or an Id, and the number of amounts, are checked on every call.
 
