@@ -1,24 +1,7 @@
 # Notes
 
 ## Open questions
-- **How far does "unrelated branches" go?** Two cities of one country, both without a province, could
-  be called related. We take the strict reading, so each gets a placeholder of its own. A report can
-  still group them, but couldn't split a placeholder that they shared.
-- **Can a record name several members?** We assume that it names one. To file a record under two
-  categories, give it a member, such as a product, that has both as parents.
-- **Should an origin's keys come sorted?** They follow the order of the input's members, as labels do,
-  so a caller has to sort them to match members between runs. Sorting them in the package would save
-  that step, but would change what `origin` returns today.
-- **Do members ever have thousands of ancestors?** Each member keeps a list of all of its own, at 8 bytes
-  apiece. So 200,000 products whose brands are in 2,000 stores take 3.2 GB, and a million would take
-  about 16 GB. We assume that they don't. Members with one parent could share its list, at the price
-  of more complicated code and proofs.
-- **Should a Dimension refuse another one's Id?** It only checks the index, so if the members are
-  reordered, a saved Id for "(no Province: Berlin)" can silently give "(no Province: Hamburg)". An Id
-  could name its Dimension, but callers could then no longer make one from a position.
-- **Should members match between runs when the links have changed?** They do today. If Berlin moves to
-  another country, its placeholder has the same level and origin as before, so a comparison of two runs
-  hides the move unless it compares `ancestors` too.
+None.
 
 ## What must always hold
 1. Every record has exactly one member at each level, and each of those is inside the one above it.
@@ -32,6 +15,13 @@
 8. A member's origin tells me what it stands for and what it's under.
 9. Putting the input in another order doesn't change which members there are, or where a record goes.
 
+Those are about the evened-out hierarchy. In the split report:
+
+10. No unit is lost or counted twice: a member's shares add up to its total, if it has parents, and
+    every level's rows add up to the grand total.
+11. Every share is less than one unit from its exact proportion, so a weight of 0 gets nothing.
+12. Reordering the members, parents, records or weights changes no amount.
+
 ## Other rules
 - Keys and level names are compared exactly, with no trimming or folding of case. They may be empty.
 - A link that says nothing new is accepted and adds no member, as when a parent is listed twice, or a
@@ -42,3 +32,17 @@
 - Every original member is kept, even with no records, and has a total of 0 then.
 - The parts of a combined member are listed in the order of the input's members.
 - A hierarchy with no levels, members or records is accepted. Only the first problem found is reported.
+- Placeholders stay one to a branch. Only the split report's rows group them.
+- A record names one member. To file it under two categories, give it a member that has both as parents.
+- Members aren't expected to have thousands of ancestors.
+
+In the split report:
+- A member's total, and not each record, is split among its parents by weight. Each share is rounded
+  down, and the units left go to the largest fractions, with a tie to the key that sorts first by bytes.
+  A negative total is split as the positive one, and then negated.
+- A parent that's listed twice counts once, and one that's an ancestor of another parent doesn't count,
+  even if that other parent's weight is 0.
+- A member has no weights, and splits equally, or has one from 0 to 1,000,000,000 for each link that
+  counts, not all 0. Anything else is refused, even if the member has just one parent or nothing to split.
+- A level's rows are its own members, and then what skips it, ends above it or has no parent below it.
+  Whether a row is there never depends on an amount, so records that cancel out still give a row of 0.
