@@ -158,3 +158,26 @@ pub fn Ancestry.most_specific(self, member: Size, level: Size) -> List<Size> {
 
   lineage.filter(other => not implied.has(other))
 }
+
+// Returns each member's parents over the links that count, in ascending order. A parent that's
+// listed twice is there once, and one that's an ancestor of another parent is left out.
+pub fn Ancestry.direct_parents(self) -> List<List<Size>> {
+  // For each member, the latest one that was found to be under it by way of some other parent.
+  var implied_for = List<Size?>.filled(@hierarchy.members.size, none)
+  var direct = List<List<Size>>()
+  for member, entry in @hierarchy.members {
+    var parents = entry.parents.sorted()
+    parents.dedup()
+    if parents.size > 1 {
+      for parent in parents {
+        for above in @lineages[parent] {
+          if above != parent { implied_for[above] = member }
+        }
+      }
+    }
+
+    direct.push(parents.filter(parent => implied_for[parent] != member))
+  }
+
+  direct
+}
