@@ -9,13 +9,20 @@ must terminate
 part proofs/ragged
 
 import ./ancestry { Ancestry, belongs_to, is_ascending }
+import ./flow { Flow }
 import ./hierarchy { Hierarchy, is_well_formed }
 import ./node { agree, has_part }
+import ./report { report_on }
 import ./tree { Tree, above_goes_by_parents }
 import ./twins { are_alike }
+import ./weights { weigh_links }
 
 pub type Member = hierarchy.Member
 pub type Problem = hierarchy.Problem
+pub type Weight = weights.Weight
+pub type WeightProblem = weights.WeightProblem
+pub type SplitReport = report.SplitReport
+pub type Share = report.Share
 
 // Identifies a member of one Dimension. An original member's index is its position in the input,
 // and the new members follow those.
@@ -161,6 +168,17 @@ pub fn Dimension.totals(self, level: Size, amounts: [Int]) -> Map<Id, i128> {
   }
 
   totals
+}
+
+// Reports on the original members, given an amount for each record. Each member's total is split
+// among its parents by their weights, or equally if it has none.
+pub fn Dimension.split(self, amounts: [Int], weights: [Weight] = []) -> SplitReport
+    fails WeightProblem {
+  require amounts.size == @record_count()
+
+  links = weigh_links(@tree.ancestry, weights)
+  records = @tree.leaves.map(leaf => @tree.nodes[leaf].source)
+  report_on(Flow(@tree.ancestry.hierarchy, links, records, amounts))
 }
 
 // Returns the original member that has this key.
