@@ -45,6 +45,16 @@ pub fn Flow.new(
   Flow { hierarchy, own, totals, gave, got }
 }
 
+// Adds up what a member got from its children that are below `level`, if it has any there.
+pub fn Flow.got_from_below(self, member: Size, level: Size) -> i128? {
+  var sum: i128? = none
+  for transfer in @got[member] {
+    if @hierarchy.members[transfer.other].level > level { sum = (sum else 0) + transfer.amount }
+  }
+
+  sum
+}
+
 fn add_up_records(member_count: Size, records: [Size], amounts: [Int]) -> List<i128?> {
   var own = List<i128?>.filled(member_count, none)
   for record, member in records { own[member] = (own[member] else 0) + amounts[record] }

@@ -22,6 +22,8 @@ pub type Problem = hierarchy.Problem
 pub type Weight = weights.Weight
 pub type WeightProblem = weights.WeightProblem
 pub type SplitReport = report.SplitReport
+pub type Row = report.Row
+pub type RowKind = report.RowKind
 pub type Share = report.Share
 
 // Identifies a member of one Dimension. An original member's index is its position in the input,

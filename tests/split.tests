@@ -1,6 +1,8 @@
 // Examples of the split report, as a user of the package would see it.
 
-import ragged { Dimension, Member, Share, SplitReport, Weight, even_out }
+import ragged { Member, Row, Share, SplitReport, Weight, even_out }
+import sim
+import tasks
 
 const shop_levels: [Text] = ["Department", "Category", "Product"]
 
@@ -43,16 +45,26 @@ fn listed(shares: List<Share>?) -> Text {
   (shares else panic("no such member")).map(share => "{share.key} {share.amount}").join("; ")
 }
 
+fn printed(report: SplitReport, level: Size) -> Text {
+  report.rows(level).map(row => "{row.label} {row.amount}").join("; ")
+}
+
 test "a member with no weights splits equally" {
   report = shop([13])
   expect listed(report.gave("Popup")) == "Books 7; Toys 6"
   expect listed(report.got("Media")) == "Books 37; Card 25"
+  expect printed(report, 0) == "Media 62; Kids 39"
+  expect printed(report, 1)
+    == "Books 37; Toys 24; (no Category, in Media) 25; (unspecified Category: Kids) 15"
+  expect printed(report, 2)
+    == "Atlas 30; Kite 18; Popup 13; Card 25; (unspecified Product: Kids) 15"
 }
 
 test "a total is split by weight" {
   report = shop([13], [("Books", 1), ("Toys", 2)])
   expect listed(report.gave("Popup")) == "Books 4; Toys 9"
   expect report.total("Media") == 59 and report.total("Kids") == 42
+  expect printed(report, 0) == "Media 59; Kids 42"
   expect listed(shop([-13], [("Books", 1), ("Toys", 2)]).gave("Popup")) == "Books -4; Toys -9"
   expect listed(shop([13], [("Books", 0), ("Toys", 1)]).gave("Popup")) == "Books 0; Toys 13"
 }
@@ -74,6 +86,9 @@ test "a share is split again, and a tie goes by key and not by position" {
   report = split(shop_levels, members, [("P", 10), ("X", 3)], weights_of("P", [("Y", 1), ("X", 3)]))
   expect listed(report.gave("P")) == "Y 2; X 8"
   expect listed(report.gave("X")) == "c 3; b 4; a 4"
+  expect printed(report, 0) == "c 3; b 4; a 6"
+  expect printed(report, 1) == "Y 2; X 11"
+  expect printed(report, 2) == "P 10; (unspecified Product: X) 3"
 }
 
 test "keys are compared by their bytes, and names don't matter" {
@@ -119,6 +134,33 @@ test "a link that says nothing new gets no share" {
   expect listed(report.got("Germany")) == "Bavaria 54; Berlin 30; Hamburg 5"
 }
 
+test "a level has rows for what skips it, what ends above it and what has no parent" {
+  report = map_of_europe()
+  expect printed(report, 0)
+    == "Germany 109; Austria 5; (no Country: Atlantis) 2; (no Country: Lemuria) 0"
+  expect printed(report, 1)
+    == "Bavaria 54; (no Province, in Germany) 35; (unspecified Province: Germany) 20; "
+      + "(no Province, in Austria) 5; (no Province: Atlantis) 2; (no Province: Lemuria) 0"
+}
+
+test "rows have kinds, keys and names, follow the input's order, and stay when they're 0" {
+  members = [
+    Member { key: "AT", level: "City", name: "Atlantis" },
+    Member { key: "DE", level: "Country", name: "Germany" },
+    Member { key: "BER", level: "City", parents: ["DE"], name: "Berlin" },
+    Member { key: "BY", level: "Province", parents: ["DE"], name: "Bavaria" },
+    Member { key: "PE", level: "Country", name: "Peru" },
+  ]
+
+  report = split(["Country", "Province", "City"], members, [("DE", 5), ("DE", -5)])
+  expect report.rows(1) == [
+    Row { kind: :original, key: "BY", label: "Bavaria", amount: 0 },
+    Row { kind: :parentless, key: "AT", label: "(no Province: Atlantis)", amount: 0 },
+    Row { kind: :skipping, key: "DE", label: "(no Province, in Germany)", amount: 0 },
+    Row { kind: :unspecified, key: "DE", label: "(unspecified Province: Germany)", amount: 0 },
+  ]
+}
+
 test "a member with no links has no shares, and an unknown key has no answer" {
   report = map_of_europe()
   expect report.gave("Atlantis") == [] and report.got("Atlantis") == []
@@ -157,4 +199,19 @@ test "forty levels of shared members don't multiply the work" {
 
   report = split(levels, members, [("a39", 101)])
   expect report.total("a0") == 51 and report.total("b0") == 50
+  expect printed(report, 0) == "a0 51; b0 50"
+}
+
+test "a hierarchy may be empty" {
+  expect split([], [], []).total("") is none
+  expect split(shop_levels, [], []).rows(each(0..3)) == []
+}
+
+test "a level that's out of range, or the wrong number of amounts, panics" {
+  sim.allow_panics(1)
+  (level, count) = each((3, 1), (0, 0), (0, 2))
+  dimension = even_out(shop_levels, [member("Media", "Department")], ["Media"])
+  expect tasks.isolated(
+    () => dimension.split(List.filled(count, 1)).rows(level).size
+  ) fails tasks.StopReport { .. }
 }
