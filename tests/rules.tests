@@ -1,7 +1,7 @@
 // Checks the rules in NOTES.md on many hierarchies, as a user of the package would see them. The
 // model works on the input's keys, and calls nothing of the package's.
 
-import ragged { Dimension, Id, Member, Origin, even_out }
+import ragged { Dimension, Id, Member, Origin, Row, RowKind, Share, SplitReport, Weight, even_out }
 import random
 
 data Input { levels: List<Text>, members: List<Member>, records: List<Text> }
@@ -344,5 +344,145 @@ test "other records only add or remove fillers" (seed: u64) {
   expect matches.size == second.member_count()
   for id in first.ids().filter(id => not matches.has(id)) {
     expect first.origin(id) is :filler_below(key) and input.records.has(key)
+  }
+}
+
+// The input to a split report. Its amounts are small enough to be multiplied by a weight.
+data Sales { input: Input, amounts: List<Int>, weights: List<Weight> }
+
+fn Input.keys(self) -> List<Text> { @members.map(member => member.key) }
+
+fn Input.link_counts(self, key: Str, parent: Str) -> Bool {
+  parents = @member(key).parents
+  parents.any(other => other == parent)
+    and not parents.any(other => other != parent and @is_under(other, parent))
+}
+
+fn Input.parents(self, key: Str) -> List<Text> { @keys().filter(other => @link_counts(key, other)) }
+
+fn Input.children(self, key: Str) -> List<Text> {
+  @keys().filter(other => @link_counts(other, key))
+}
+
+fn Sales.weight(self, key: Str, parent: Str) -> i128 {
+  @weights.first_where(given => given.member == key and given.parent == parent)?.weight else 1
+}
+
+fn Sales.own(self, key: Str) -> i128 {
+  var own: i128 = 0
+  for record, amount in @amounts {
+    if @input.records[record] == key { own += amount }
+  }
+
+  own
+}
+
+fn Sales.total(self, key: Str) -> i128 {
+  @own(key) + @input.children(key).sum(child => @share(child, key))
+}
+
+// A parent gets an extra unit if there are more units left than parents ahead of it.
+fn Sales.share(self, key: Str, parent: Str) -> i128 {
+  total = @total(key)
+  parents = @input.parents(key)
+  whole = parents.sum(other => @weight(key, other))
+  left = total.abs() - parents.sum(other => total.abs() * @weight(key, other) / whole)
+  exact = total.abs() * @weight(key, parent)
+  ahead = parents.count(other => {
+    fraction = total.abs() * @weight(key, other) % whole
+    fraction > exact % whole or (fraction == exact % whole and other.bytes < parent.bytes)
+  })
+
+  total.sign() * (exact / whole + if ahead < left { 1 } else { 0 })
+}
+
+fn Sales.rows(self, level: Size) -> List<Row> {
+  var rows = List<Row>()
+  for key in @input.keys().filter(key => @input.level(key) == level) {
+    rows.push(Row { kind: :original, key, label: @input.name(key), amount: @total(key) })
+  }
+
+  for key in @input.keys() {
+    name = @input.name(key)
+    skipping = @input.children(key).filter(child => @input.level(child) > level)
+    if @input.level(key) < level and not skipping.is_empty() {
+      amount = skipping.sum(child => @share(child, key))
+      rows.push(Row { kind: :skipping, key, label: "(no L{level}, in {name})", amount })
+    }
+
+    if @input.level(key) < level and @input.records.has(key) {
+      label = "(unspecified L{level}: {name})"
+      rows.push(Row { kind: :unspecified, key, label, amount: @own(key) })
+    }
+
+    if @input.level(key) > level and @input.member(key).parents.is_empty() {
+      rows.push(Row { kind: :parentless, key, label: "(no L{level}: {name})", amount: @total(key) })
+    }
+  }
+
+  rows
+}
+
+fn Sales.report(self) -> SplitReport {
+  even_out(@input.levels, @input.members, @input.records).split(@amounts, @weights)
+}
+
+// Small numbers make ties and zeros likely, and large ones make totals that don't fit in an Int.
+fn random_sales(edit rng: random.Rng) -> Sales {
+  input = random_input(edit rng)
+  amounts = input.records.map(_ => match rng.below(8) {
+    0 => Int.max_value()
+    1 => Int.min_value()
+    else => rng.below(41) - 20
+  })
+
+  var weights = List<Weight>()
+  for member in input.keys() {
+    limit = if rng.below(4) == 0 { 1_000_000_001 } else { 4 }
+    given = input.parents(member).map(parent => Weight { member, parent, weight: rng.below(limit) })
+    if rng.below(3) > 0 and given.any(link => link.weight > 0) { weights.append(given) }
+  }
+
+  Sales { input, amounts, weights }
+}
+
+test "the split report agrees with the model on random hierarchies" (seed: u64) {
+  var rng = random.new(seed)
+  sales = random_sales(edit rng)
+  input = sales.input
+  report = sales.report()
+  for key in input.keys() {
+    gave = input.parents(key).map(parent => Share { key: parent, amount: sales.share(key, parent) })
+    got = input.children(key).map(child => Share { key: child, amount: sales.share(child, key) })
+    expect report.total(key) == sales.total(key)
+    expect report.gave(key) == gave and report.got(key) == got
+    expect gave.is_empty() or gave.sum(share => share.amount) == sales.total(key)
+  }
+
+  for level in 0..input.levels.size {
+    expect report.rows(level) == sales.rows(level)
+    expect report.rows(level).sum(row => row.amount) == sales.amounts.sum(amount => i128(amount))
+  }
+}
+
+fn row_amounts(report: SplitReport, level: Size) -> Map<(RowKind, Text), i128> {
+  Map.of(report.rows(level), row => ((row.kind, row.key), row.amount))
+}
+
+test "members, parents, records and weights in another order give the same amounts" (seed: u64) {
+  var rng = random.new(seed)
+  sales = random_sales(edit rng)
+  var weights = copy sales.weights
+  rng.shuffle(edit weights)
+  input = Input { ..sales.input.shuffled(edit rng), records: sales.input.records.reversed() }
+  first = sales.report()
+  second = Sales { input, amounts: sales.amounts.reversed(), weights }.report()
+  for level in 0..input.levels.size {
+    expect row_amounts(first, level) == row_amounts(second, level)
+  }
+
+  for key in input.keys() {
+    expect (try first.gave(key)).sorted_by(share => share.key[..])
+      == (try second.gave(key)).sorted_by(share => share.key[..])
   }
 }
