@@ -1,6 +1,6 @@
-// Evens out hierarchies that are large in different ways, and prints how long each took.
+// Evens out and splits hierarchies that are large in different ways, and prints how long each took.
 
-import ragged { Member, even_out }
+import ragged { Dimension, Member, Weight, even_out }
 
 fn check(name: Str, levels: [Text], members: [Member], records: [Text], expected_members: Int) {
   start = Clock.monotonic()
@@ -22,6 +22,42 @@ fn check(name: Str, levels: [Text], members: [Member], records: [Text], expected
   }
 
   Console.print("{name}: evened out in {evened - start}, reported in {Clock.monotonic() - evened}")
+  check_split("{name}, split equally", dimension, amounts, [])
+
+  // No link in these hierarchies is needless, so each can have a weight.
+  var weights = List<Weight>()
+  for member in members {
+    for at, parent in member.parents {
+      weights.push(Weight { member: member.key, parent, weight: at + 1 })
+    }
+  }
+
+  check_split("{name}, split by weight", dimension, amounts, weights)
+}
+
+fn check_split(name: Str, dimension: Dimension, amounts: [Int], weights: [Weight]) {
+  start = Clock.monotonic()
+  report = dimension.split(amounts, weights)
+  split = Clock.monotonic()
+  depth = dimension.levels().size
+  for level in [0, depth / 2, depth - 1] {
+    rows = report.rows(level)
+    if rows.sum(row => row.amount) != amounts.sum() {
+      panic("{name}: level {level} doesn't add up")
+    }
+
+    for row in rows {
+      if row.kind is not :original { continue }
+      gave = report.gave(row.key) else panic("{name}: {row.key} is unknown")
+      got = report.got(row.key) else panic("{name}: {row.key} is unknown")
+      if (level > 0 and gave.sum(share => share.amount) != row.amount)
+          or got.sum(share => share.amount) > row.amount {
+        panic("{name}: the shares of {row.key} don't add up")
+      }
+    }
+  }
+
+  Console.print("{name}: in {split - start}, listed and explained in {Clock.monotonic() - split}")
 }
 
 // A million products, of which a tenth have two categories and a tenth have none.
