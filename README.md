@@ -1,7 +1,8 @@
 # ragged
 A Stet package that reshapes a category hierarchy with skipped levels, early endings and multiple
 parents into regular levels whose totals add up. It returns a fixed-depth path for each record, and
-explains every new member in terms of the old ones.
+explains every new member in terms of the old ones. It can also report on the original members, with
+shared amounts [split by weight](#the-split-report).
 
 Add it to a program with `stet add PATH/TO/THIS/FOLDER local/ragged`, and then:
 
@@ -31,7 +32,8 @@ Bavaria = 50
 (no Province: Berlin) = 30
 (unspecified Province: Germany) = 20
 ```
-[demo/main.stet](demo/main.stet) is a longer program, with a product that's in two categories.
+[demo/main.stet](demo/main.stet) is a longer program, with a product that's in two categories,
+and prints both kinds of report.
 
 ## What it adds
 | In the input | The new member's `origin` | Its `label` |
@@ -75,6 +77,89 @@ A million products with two million records are evened out in about half a secon
 The time and memory that `even_out` takes grow with the number of levels, and with the ancestors of each
 member's parents. A million products that have 200 ancestors each take about 4 s and 2.5 GB. After that,
 `label`, `origin` and `stands_for` are quick however many ancestors a member has.
+
+## The split report
+Many shared products make many combined members. The split report has none: it divides each original
+member's total among its parents, so its rows are the original members and still add up.
+
+```stet
+import local/ragged { Member, Weight }
+
+fn main() {
+  members = [
+    Member { key: "Media", level: "Department" },
+    Member { key: "Kids", level: "Department" },
+    Member { key: "Books", level: "Category", parents: ["Media"] },
+    Member { key: "Toys", level: "Category", parents: ["Kids"] },
+    Member { key: "Popup", level: "Product", parents: ["Books", "Toys"] },
+    Member { key: "Card", level: "Product", parents: ["Media"] },
+  ]
+
+  levels: List<Text> = ["Department", "Category", "Product"]
+  dimension = ragged.even_out(levels, members, ["Popup", "Card", "Kids"])
+  report = dimension.split([13, 25, 15], [
+    Weight { member: "Popup", parent: "Books", weight: 1 },
+    Weight { member: "Popup", parent: "Toys", weight: 2 },
+  ])
+
+  for row in report.rows(1) { Console.print("{row.label} = {row.amount}") }
+  for share in report.got("Media") else [] {
+    Console.print("Media got {share.amount} from {share.key}")
+  }
+}
+```
+```text
+Books = 4
+Toys = 9
+(no Category, in Media) = 25
+(unspecified Category: Kids) = 15
+Media got 4 from Books
+Media got 25 from Card
+```
+
+`split(amounts, weights)` takes an Int for each record, and any weights. It leaves the Dimension as it
+is, so you can call it again with others. It returns a `SplitReport`, whose amounts are exact i128s.
+
+| Call | What it returns |
+|-|-|
+| `rows(level)` | The level's rows, each with a `kind`, an original member's `key`, a `label` and an `amount` |
+| `total(key)` | The member's own records' amounts plus its children's shares |
+| `gave(key)`, `got(key)` | A `Share`, with a `key` and an `amount`, for each of its parents or children over the links that count, 0 included, in the order of `members` |
+
+The last three return none for an unknown key. A level that's out of range panics, as does the wrong
+number of amounts.
+
+**Splitting.** A member's total, and not each record, is split in proportion to its parents' weights.
+Each gets its exact share rounded down. The units left go one each to the largest fractions, and a tie
+goes to the parent whose key sorts first by bytes. A negative total is split as the positive one, and
+then negated. A parent that's listed twice counts once, and a link to an ancestor of another parent
+doesn't count.
+
+**Separate reports, such as two months', can round differently from one report on both.** If Popup sells
+1 in each month and has no weights, Books gets both units. In one report, Books and Toys get 1 each.
+
+**Weights** are whole numbers from 0 to 1,000,000,000. A member that has none splits equally. Otherwise
+it needs one for each link that counts, or `split` fails with a `WeightProblem` that names the member.
+
+| `WeightProblem` | The fault |
+|-|-|
+| `:out_of_range(member, parent)`, `:given_twice(member, parent)` | That weight is out of range, or is repeated |
+| `:link_does_not_count(member, parent)` | A key is unknown, there's no such link, or it says nothing new |
+| `:missing(member, parent)` | The member has weights, but none for this parent |
+| `:all_zero(member)` | Its weights are all 0 |
+
+**Rows.** The level's own members come first, and then the other rows. Both follow the order of `members`,
+and one member's rows are in this table's order. Rows of 0 stay.
+
+| `kind` | There's one for each | It holds | Its `label` |
+|-|-|-|-|
+| `:original` | Member of the level | Its total | Bavaria |
+| `:skipping` | Higher member with links that count and skip the level | Those links' shares | (no Province, in Germany) |
+| `:unspecified` | Higher member that has records | Their amounts | (unspecified Province: Germany) |
+| `:parentless` | Lower member with no parents | Its total | (no Province: Atlantis) |
+
+A million products with two million records are split in under a second (test/large.stet). A report keeps
+its own copy of the members, and each call of `rows` goes through all of them.
 
 ## What's proved
 These hold for all input, as long as memory lasts. No call panics if its arguments are in range. The

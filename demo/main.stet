@@ -1,6 +1,6 @@
 // Reports a shop's sales at each level of a ragged catalog.
 
-import ragged { Dimension, Member }
+import ragged { Dimension, Member, SplitReport, Weight }
 import unicode
 
 data Sale { item: Text, dollars: Int }
@@ -25,6 +25,12 @@ const sales: List<Sale> = [
   Sale { item: "Pop-up book", dollars: 12 },
   Sale { item: "Gift card", dollars: 25 },
   Sale { item: "Kids", dollars: 15 },  // It was rung up against a whole department.
+]
+
+// In the split report, the pop-up book counts twice as much for Toys as for Books.
+const weights: List<Weight> = [
+  Weight { member: "Pop-up book", parent: "Books", weight: 1 },
+  Weight { member: "Pop-up book", parent: "Toys", weight: 2 },
 ]
 
 fn print_paths(dimension: Dimension) {
@@ -54,9 +60,31 @@ fn print_original_categories(dimension: Dimension) {
   for key, total in originals { Console.print("Everything in {key}, shared or not: {total}") }
 }
 
+// The split report has no combined members, and still adds up.
+fn print_split(report: SplitReport, level: Size) {
+  split = report.rows(level)
+  var rows: List<List<Text>> = [[levels[level], "Split sales"]]
+  for row in split { rows.push([row.label, "{row.amount}"]) }
+  rows.push(["Total", "{split.sum(row => row.amount)}"])
+  Console.print(unicode.format_table(rows, [:left, :right]))
+}
+
+fn print_explanation(report: SplitReport, key: Str) {
+  got = report.got(key) else panic("{key} isn't in the catalog")
+  gave = report.gave(key) else panic("{key} isn't in the catalog")
+  for share in got { Console.print("{key} got {share.amount} from {share.key}") }
+  for share in gave { Console.print("{key} gave {share.amount} to {share.key}") }
+}
+
 fn main() {
   dimension = ragged.even_out(levels, catalog, sales.map(sale => sale.item))
   print_paths(dimension)
   for level in 0..levels.size { print_totals(dimension, level) }
   print_original_categories(dimension)
+
+  Console.print("")
+  report = dimension.split(sales.map(sale => sale.dollars), weights)
+  for level in 0..levels.size { print_split(report, level) }
+  print_explanation(report, "Books")
+  Console.print("Separate reports, such as two months', can round differently from one on both.")
 }
