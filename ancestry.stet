@@ -34,6 +34,24 @@ pub spec fn is_most_specific(hierarchy: Hierarchy, member: Size, level: Int, par
   }
 }
 
+// The member lists this parent, and doesn't also reach it by way of another.
+pub spec fn link_counts(hierarchy: Hierarchy, member: Size, parent: Size) -> Bool {
+  member < hierarchy.members.size
+    and hierarchy.members[member].parents.has(parent)
+    and every other in hierarchy.members[member].parents {
+      other == parent or not belongs_to(hierarchy, other, parent)
+    }
+}
+
+// `direct` has each member's parents over the links that count, in ascending order.
+pub spec fn are_direct(hierarchy: Hierarchy, direct: [List<Size>]) -> Bool {
+  every member, parents in direct {
+    is_ascending(parents) and every parent: Size {
+      parents.has(parent) == link_counts(hierarchy, member, parent)
+    }
+  }
+}
+
 pub type Ancestry { pub readonly hierarchy: Hierarchy, lineages: List<List<Size>> }
   claim @lineages.size == @hierarchy.members.size
   claim every member, lineage in @lineages { is_lineage(@hierarchy, member, lineage) }
@@ -162,22 +180,76 @@ pub fn Ancestry.most_specific(self, member: Size, level: Size) -> List<Size> {
 // Returns each member's parents over the links that count, in ascending order. A parent that's
 // listed twice is there once, and one that's an ancestor of another parent is left out.
 pub fn Ancestry.direct_parents(self) -> List<List<Size>> {
+  claim result.size == @hierarchy.members.size and are_direct(@hierarchy, result)
+
   // For each member, the latest one that was found to be under it by way of some other parent.
   var implied_for = List<Size?>.filled(@hierarchy.members.size, none)
   var direct = List<List<Size>>()
   for member, entry in @hierarchy.members {
-    var parents = entry.parents.sorted()
-    parents.dedup()
-    if parents.size > 1 {
-      for parent in parents {
-        for above in @lineages[parent] {
-          if above != parent { implied_for[above] = member }
-        }
-      }
+    invariant direct.size == member and are_direct(@hierarchy, direct)
+    invariant implied_for.size == @hierarchy.members.size
+    invariant every mark in implied_for {
+      if mark is some(earlier) { earlier < member }
     }
 
-    direct.push(parents.filter(parent => implied_for[parent] != member))
+    var parents = entry.parents.sorted()
+    parents.dedup()
+    prove is_ascending(parents)
+    prove every parent: Size { parents.has(parent) == entry.parents.has(parent) }
+    if parents.size > 1 { @mark_ancestors(parents, member, edit implied_for) }
+    prove every parent in parents {
+      (implied_for[parent] != member) == link_counts(@hierarchy, member, parent)
+    }
+
+    counting = parents.filter(parent => implied_for[parent] != member)
+    prove is_ascending(counting)
+    prove every parent: Size {
+      counting.has(parent) == link_counts(@hierarchy, member, parent)
+    }
+
+    direct.push(counting)
   }
 
   direct
+}
+
+// Puts `mark` on each member that's above one of `members`.
+fn Ancestry.mark_ancestors(self, members: [Size], mark: Size, edit marks: [Size?]) {
+  proved require marks.size == @hierarchy.members.size
+  proved require every member in members { member < marks.size }
+  claim every above, after in marks {
+    after
+      == if any member in members { member != above and belongs_to(@hierarchy, member, above) } {
+        mark
+      } else {
+        (old marks)[above]
+      }
+  }
+
+  for at, member in members {
+    invariant every above, after in marks {
+      after
+        == if any i in 0..at {
+          members[i] != above and belongs_to(@hierarchy, members[i], above)
+        } {
+          mark
+        } else {
+          (old marks)[above]
+        }
+    }
+
+    spec before = marks
+    for done, ancestor in @lineages[member] {
+      invariant every above, after in marks {
+        after
+          == if above != member and @lineages[member][..done].has(above) {
+            mark
+          } else {
+            before[above]
+          }
+      }
+
+      if ancestor != member { marks[ancestor] = mark }
+    }
+  }
 }

@@ -9,13 +9,13 @@ must terminate
 part proofs/ragged
 
 import ./ancestry { Ancestry, belongs_to, is_ascending }
-import ./flow { Flow }
+import ./flow { Flow, are_added_up }
 import ./hierarchy { Hierarchy, is_well_formed }
 import ./node { agree, has_part }
 import ./report { report_on }
 import ./tree { Tree, above_goes_by_parents }
 import ./twins { are_alike }
-import ./weights { weigh_links }
+import ./weights { are_valid, are_weighed, weigh_links }
 
 pub type Member = hierarchy.Member
 pub type Problem = hierarchy.Problem
@@ -177,6 +177,13 @@ pub fn Dimension.totals(self, level: Size, amounts: [Int]) -> Map<Id, i128> {
 pub fn Dimension.split(self, amounts: [Int], weights: [Weight] = []) -> SplitReport
     fails WeightProblem {
   require amounts.size == @record_count()
+  claim never panics
+  claim succeeds == are_valid(@tree.ancestry.hierarchy, weights)
+  claim if succeeds { @is_split_into(result, amounts, weights) }
+  claim if succeeds { result.grand_total() == amounts.sum() }
+
+  // A refusal names something that's really wrong.
+  claim if fails WeightProblem(problem) { problem.is_true_of(@tree.ancestry.hierarchy, weights) }
 
   links = weigh_links(@tree.ancestry, weights)
   records = @tree.leaves.map(leaf => @tree.nodes[leaf].source)
@@ -456,4 +463,20 @@ pub spec fn Dimension.is_made_from(
 // The input that this was made from needed no reshaping.
 pub spec fn Dimension.was_regular(self) -> Bool {
   @tree.ancestry.hierarchy.is_regular(@tree.leaves.map(leaf => @tree.nodes[leaf].source))
+}
+
+// The report is on this hierarchy and its records, with these amounts and weights.
+pub spec fn Dimension.is_split_into(
+  self,
+  split: SplitReport,
+  amounts: [Int],
+  weights: [Weight],
+) -> Bool {
+  given = @tree.ancestry.hierarchy
+  numbers = split.numbers()
+  identical(numbers.hierarchy, given)
+    and amounts.size == @tree.leaves.size
+    and are_added_up(numbers.own, @tree.leaves.map(leaf => @tree.nodes[leaf].source), amounts)
+    and are_valid(given, weights)
+    and are_weighed(given, weights, numbers.links)
 }

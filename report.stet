@@ -1,6 +1,9 @@
 // The split report, which is on the original members and still adds up.
 
-import ./flow { Flow, Transfer }
+import ./flow {
+  Flow, Transfer, all_shares_come_from_below, are_apart, every_level_shows_everything, level_of,
+  net, net_from_below,
+}
 
 // What a row holds, for the member that it names.
 pub type RowKind =
@@ -21,17 +24,48 @@ pub data Share { key: Text, amount: i128 }
 
 // Each original member's total under one set of weights, and how it was split among its parents.
 pub type SplitReport { flow: Flow }
+  claim @flow.is_complete()
 
-internal fn report_on(take flow: Flow) -> SplitReport { SplitReport { flow } }
+internal fn report_on(take flow: Flow) -> SplitReport {
+  proved require flow.is_complete()
+  claim identical(result.numbers(), old flow)
+
+  SplitReport { flow }
+}
 
 // Returns rows that add up to the grand total. The level's own members come first, and then the
 // other rows. Both follow the order that the members were given in.
 pub fn SplitReport.rows(self, level: Size) -> List<Row> {
   require level < @flow.hierarchy.levels.size
+  claim never panics
+  claim result.sum(row => row.amount) == @grand_total()
+  claim every row in result { @is_row(level, row) }
+  claim every member, entry in @flow.hierarchy.members {
+    every kind: RowKind {
+      if @has_row(level, kind, member) {
+        any row in result { row.kind == kind and row.key == entry.key }
+      }
+    }
+  }
 
   var rows = List<Row>(), others = List<Row>()
   for member, entry in @flow.hierarchy.members {
+    invariant rows.sum(row => row.amount) + others.sum(row => row.amount)
+      == range_list(0, member).sum(done => @flow.shown_at(level, done))
+    invariant (every row in rows { @is_row(level, row) })
+      and every row in others { @is_row(level, row) }
+    invariant every done in 0..member {
+      every kind: RowKind {
+        key = @flow.hierarchy.members[done].key
+        if @has_row(level, kind, done) {
+          (any row in rows { row.kind == kind and row.key == key })
+            or any row in others { row.kind == kind and row.key == key }
+        }
+      }
+    }
+
     if entry.level == level {
+      proof all_shares_come_from_below(@flow, member, level)
       rows.push(@row(:original, member, level, @flow.totals[member]))
     } else if entry.level < level {
       if @flow.got_from_below(member, level) is some(amount) {
@@ -46,26 +80,50 @@ pub fn SplitReport.rows(self, level: Size) -> List<Row> {
     }
   }
 
+  proof every_level_shows_everything(@flow, level)
   rows.append(others)
   rows
 }
 
 // Returns a member's own records' amounts plus its children's shares, or none for an unknown key.
-pub fn SplitReport.total(self, key: Str) -> i128? { @flow.totals[try @flow.hierarchy.find(key)] }
+pub fn SplitReport.total(self, key: Str) -> i128? {
+  claim never panics
+
+  @flow.totals[try @flow.hierarchy.find(key)]
+}
 
 // Returns what a member gave each parent over the links that count, in the order that the members
 // were given, or none for an unknown key.
 pub fn SplitReport.gave(self, key: Str) -> List<Share>? {
+  claim never panics
+  claim if @flow.hierarchy.find(key) is some(member) {
+    result is some(shares) and @are_shares_of(@flow.gave[member], shares)
+  } else {
+    result is none
+  }
+
   @shares(@flow.gave[try @flow.hierarchy.find(key)])
 }
 
 // Returns what a member got from each child over the links that count, in the order that the
 // members were given, or none for an unknown key.
 pub fn SplitReport.got(self, key: Str) -> List<Share>? {
+  claim never panics
+  claim if @flow.hierarchy.find(key) is some(member) {
+    result is some(shares) and @are_shares_of(@flow.got[member], shares)
+  } else {
+    result is none
+  }
+
   @shares(@flow.got[try @flow.hierarchy.find(key)])
 }
 
 fn SplitReport.row(self, kind: RowKind, member: Size, level: Size, amount: i128) -> Row {
+  proved require member < @flow.hierarchy.members.size and level < @flow.hierarchy.levels.size
+  claim result.kind == kind
+    and result.key == @flow.hierarchy.members[member].key
+    and result.amount == amount
+
   entry = @flow.hierarchy.members[member]
   level_name = @flow.hierarchy.levels[level]
   label: Text = match kind {
@@ -79,8 +137,62 @@ fn SplitReport.row(self, kind: RowKind, member: Size, level: Size, amount: i128)
 }
 
 fn SplitReport.shares(self, transfers: [Transfer]) -> List<Share> {
+  proved require are_apart(transfers)
+  proved require every transfer in transfers { transfer.other < @flow.hierarchy.members.size }
+  claim @are_shares_of(transfers, result)
+
   transfers.sorted_by(transfer => transfer.other).map(transfer => Share {
     key: @flow.hierarchy.members[transfer.other].key,
     amount: transfer.amount,
   })
+}
+
+internal spec fn SplitReport.numbers(self) -> Flow { @flow }
+
+// The sum of all the records' amounts.
+pub spec fn SplitReport.grand_total(self) -> Int { @flow.own.sum(amount => amount else 0) }
+
+// The level should have a row of this kind for this member.
+pub spec fn SplitReport.has_row(self, level: Int, kind: RowKind, member: Size) -> Bool {
+  require member < @flow.hierarchy.members.size
+
+  entry = @flow.hierarchy.members[member]
+  match kind {
+    :original => entry.level == level
+    :skipping => entry.level < level
+      and any transfer in @flow.got[member] { level_of(@flow.hierarchy, transfer.other) > level }
+    :unspecified => entry.level < level and @flow.own[member] is not none
+    :parentless => entry.level > level and entry.parents.is_empty()
+  }
+}
+
+// The level should have this row, and it holds what its kind says.
+pub spec fn SplitReport.is_row(self, level: Int, row: Row) -> Bool {
+  member = @flow.hierarchy.find(row.key) else return false
+  @has_row(level, row.kind, member) and match row.kind {
+    :original | :parentless => row.amount == @flow.totals[member]
+    :skipping => row.amount == net_from_below(@flow.hierarchy, @flow.got[member], level)
+    :unspecified => @flow.own[member] == row.amount
+  }
+}
+
+// The shares are just these transfers, in the order that the members were given.
+internal spec fn SplitReport.are_shares_of(self, transfers: [Transfer], shares: [Share]) -> Bool {
+  given = @flow.hierarchy
+  shares.sum(share => share.amount) == net(transfers)
+    and (every share in shares {
+      any transfer in transfers {
+        given.find(share.key) == transfer.other and share.amount == transfer.amount
+      }
+    })
+    and (every transfer in transfers {
+      any share in shares {
+        given.find(share.key) == transfer.other and share.amount == transfer.amount
+      }
+    })
+    and every j in 0..shares.size {
+      every i in 0..j {
+        (given.find(shares[i].key) else 0) < (given.find(shares[j].key) else 0)
+      }
+    }
 }
