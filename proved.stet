@@ -1,6 +1,8 @@
 // The rules that take several calls to state. Each holds for any Dimension, and `even_out` claims
 // that a Dimension holds the input that it was made from.
 
+part split_rules, proofs/split_rules
+
 import ./ragged {
   Dimension, Id, Member, Origin, matches_are_alike, members_have_matches,
   parts_say_what_holds_a_member, parts_tell_members_apart, records_match,

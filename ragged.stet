@@ -465,6 +465,11 @@ pub spec fn Dimension.was_regular(self) -> Bool {
   @tree.ancestry.hierarchy.is_regular(@tree.leaves.map(leaf => @tree.nodes[leaf].source))
 }
 
+// The position of the original member that each record is against.
+internal spec fn Dimension.recorded_members(self) -> [Size] {
+  @tree.leaves.map(leaf => @tree.nodes[leaf].source)
+}
+
 // The report is on this hierarchy and its records, with these amounts and weights.
 pub spec fn Dimension.is_split_into(
   self,
@@ -476,7 +481,7 @@ pub spec fn Dimension.is_split_into(
   numbers = split.numbers()
   identical(numbers.hierarchy, given)
     and amounts.size == @tree.leaves.size
-    and are_added_up(numbers.own, @tree.leaves.map(leaf => @tree.nodes[leaf].source), amounts)
+    and are_added_up(numbers.own, @recorded_members(), amounts)
     and are_valid(given, weights)
     and are_weighed(given, weights, numbers.links)
 }

@@ -179,7 +179,8 @@ pub spec fn SplitReport.is_row(self, level: Int, row: Row) -> Bool {
 // The shares are just these transfers, in the order that the members were given.
 internal spec fn SplitReport.are_shares_of(self, transfers: [Transfer], shares: [Share]) -> Bool {
   given = @flow.hierarchy
-  shares.sum(share => share.amount) == net(transfers)
+  is_permutation(shares, transfers.map(transfer => @as_share(transfer)))
+    and shares.sum(share => share.amount) == net(transfers)
     and (every share in shares {
       any transfer in transfers {
         given.find(share.key) == transfer.other and share.amount == transfer.amount
@@ -195,4 +196,8 @@ internal spec fn SplitReport.are_shares_of(self, transfers: [Transfer], shares: 
         (given.find(shares[i].key) else 0) < (given.find(shares[j].key) else 0)
       }
     }
+}
+
+internal spec fn SplitReport.as_share(self, transfer: Transfer) -> Share {
+  Share { key: @flow.hierarchy.members.get(transfer.other)?.key else "", amount: transfer.amount }
 }

@@ -90,14 +90,14 @@ spec fn rounded_down(total: Int, weight: Int, whole: Int) -> Int {
 }
 
 // What rounding down loses, in units of 1 / `whole`.
-spec fn fraction(total: Int, weight: Int, whole: Int) -> Int {
+pub spec fn fraction(total: Int, weight: Int, whole: Int) -> Int {
   require whole > 0
 
   magnitude(total) * weight % whole
 }
 
 // How many of the units that were left a share got.
-spec fn extra(total: Int, weight: Int, whole: Int, share: Int) -> Int {
+pub spec fn extra(total: Int, weight: Int, whole: Int, share: Int) -> Int {
   require whole > 0
 
   (if total < 0 { -share } else { share }) - rounded_down(total, weight, whole)
