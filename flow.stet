@@ -69,8 +69,6 @@ pub fn Flow.new(
   // Going up a level at a time means that a member has all of its shares before it's split.
   for level in reverse 0..flow.hierarchy.levels.size {
     for member in 0..count {
-      invariant identical(flow.hierarchy, old hierarchy) and flow.links == links
-      invariant are_added_up(flow.own, records, amounts)
       invariant every at, entry in flow.hierarchy.members {
         flow.settled[at] == (entry.level > level or (entry.level == level and at < member))
       }
@@ -111,8 +109,6 @@ pub fn Flow.got_from_below(self, member: Size, level: Size) -> i128? {
 
   var sum: i128? = none
   for at, transfer in @got[member] {
-    invariant (sum is not none)
-      == any i in 0..at { level_of(@hierarchy, @got[member][i].other) > level }
     invariant (sum else 0) == net_from_below(@hierarchy, @got[member][..at], level)
     invariant magnitude(sum else 0) <= gross(@got[member][..at])
 
@@ -130,7 +126,6 @@ fn add_up_records(member_count: Size, records: [Size], amounts: [Int]) -> List<i
 
   var own = List<i128?>.filled(member_count, none)
   for record, member in records {
-    invariant own.size == member_count and are_added_up(own, records, amounts[..record])
     invariant own.sum(amount => magnitude(amount else 0)) <= record << 63
 
     prove magnitude(own[member] else 0) <= max_total
@@ -149,18 +144,14 @@ fn split_among(total: i128, links: [Link]) -> List<Transfer> {
   weights = links.map(link => link.weight)
   shares = divide(total, weights)
   proof shares_keep_the_sign(total, weights, shares)
-  gave = List.filled_by(links.size, at => Transfer { other: links[at].parent, amount: shares[at] })
-  prove gave.map(transfer => transfer.amount) == shares
-  gave
+  List.filled_by(links.size, at => Transfer { other: links[at].parent, amount: shares[at] })
 }
 
 fn pass_up(member: Size, gave: [Transfer], edit got: [List<Transfer>]) {
   proved require are_apart(gave) and every transfer in gave { transfer.other < got.size }
   claim is_passed_up(member, gave, old got, got)
 
-  for at, transfer in gave {
-    invariant is_passed_up(member, gave[..at], old got, got)
-
+  for transfer in gave {
     got[transfer.other].push(Transfer { other: member, amount: transfer.amount })
   }
 }

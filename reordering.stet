@@ -52,7 +52,6 @@ proof fn links_line_up(first: Hierarchy, a: [Link], second: Hierarchy, b: [Link]
   keys_carry_over(first, a, second, b, member)
   keys_carry_over(second, b, first, a, twin(first, second, member))
   same_members_sorted(keys_of(first, a), keys_of(second, b), (x, y) => x < y)
-  prove every at in 0..a.size { keys_of(first, a)[at] == keys_of(second, b)[at] }
 }
 
 // Twins have the same amounts of their own, and the same links with the same weights.
@@ -123,18 +122,9 @@ proof fn twin_transfers_add_up_alike(
 
   if a.last() is some(last) {
     if b.find_where(transfer => transfer.other == twin(first, second, last.other)) is some(at) {
-      prove b[at].amount == last.amount
-      prove carry_over(first, a[..a.size - 1], second, b.without(at))
       prove carry_over(second, b.without(at), first, a[..a.size - 1])
       twin_transfers_add_up_alike(first, a[..a.size - 1], second, b.without(at), level)
-      sum_without(b, at, transfer => if level_of(second, transfer.other) > level {
-        transfer.amount
-      } else {
-        0
-      })
     }
-  } else {
-    prove b.first() is none
   }
 }
 

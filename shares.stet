@@ -18,9 +18,7 @@ pub fn divide(total: i128, weights: [Ratio]) -> List<i128> {
   claim is_division(total, weights, result)
 
   shares = divide_size(total.abs(), weights)
-  if total >= 0 { return shares }
-  proof sum_scaled(shares, -1, share => share, share => -share)
-  shares.map(share => -share)
+  if total < 0 { shares.map(share => -share) } else { shares }
 }
 
 fn divide_size(size: i128, weights: [Ratio]) -> List<i128> {
@@ -75,7 +73,6 @@ fn scale(size: i128, weight: Ratio, whole: i128) -> (i128, i128) {
   claim 0 <= result.0 <= size and 0 <= result.1 < whole
 
   rest = size % whole * weight
-  prove size / whole * weight <= size / whole * whole <= size
   (size / whole * weight + rest / whole, rest % whole)
 }
 

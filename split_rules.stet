@@ -95,13 +95,6 @@ pub proof fn shares_go_over_links_that_count(
       == is_link(flow.hierarchy, child, parent)
     prove has_transfer(flow.gave[lower], upper, amount)
       == has_transfer(flow.got[upper], lower, amount)
-    if report.gave(child) is some(gave) {
-      a_share_is_a_transfer(report, flow.gave[lower], gave, Share { key: parent, amount })
-    }
-
-    if report.got(parent) is some(got) {
-      a_share_is_a_transfer(report, flow.got[upper], got, Share { key: child, amount })
-    }
   }
 }
 

@@ -115,8 +115,6 @@ proof fn passing_up_adds_nothing(
     other => if settled.get(other) == true { 0 } else { held(flow.own, flow.got, other) },
     other => if flow.settled.get(other) == true { 0 } else { held(flow.own, flow.got, other) },
   )
-  prove unsplit(flow.own, flow.got, settled)
-    == unsplit(flow.own, flow.got, flow.settled) - held(flow.own, flow.got, member)
   prove unsplit(flow.own, got, settled)
     == unsplit(flow.own, flow.got, settled)
       + members.sum(other => sum_with_member(gave, other, amount => magnitude(amount)))

@@ -8,8 +8,6 @@ pub proof fn shares_keep_the_sign(total: Int, weights: [Ratio], shares: [i128]) 
   claim shares.sum(share => magnitude(share)) == magnitude(total)
 
   prove every at in 0..shares.size { rounded_down(total, weights[at], weights.sum()) >= 0 }
-
-  sum_scaled(shares, if total < 0 { -1 } else { 1 }, share => share, share => magnitude(share))
 }
 
 // If no item is larger than its match, and one is smaller, so is the sum.
@@ -49,6 +47,8 @@ pub proof fn a_division_is_unique(total: Int, weights: [Ratio], a: [i128], b: [i
   require is_division(total, weights, a), is_division(total, weights, b)
   claim a == b
 
+  // If one gave a share more than the other did, it couldn't give any less, so its sum would be
+  // more.
   prove every at in 0..a.size { a[at] == b[at] } by {
     if a[at] < b[at] {
       prove every i in 0..a.size { a[i] <= b[i] }

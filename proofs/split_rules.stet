@@ -21,9 +21,6 @@ proof fn own_goes_by_key(
   claim (own is not none) == any sale in paired(records, amounts) { sale.0 == key }
 
   positions = dimension.recorded_members()
-  prove every record in 0..records.size {
-    (positions[record] == member) == (records[record] == key)
-  }
 
   prove every record in 0..records.size { paired(records, amounts)[record].0 == records[record] }
   amounts_go_by_key(member, positions, key, records, amounts)
@@ -47,7 +44,6 @@ proof fn amounts_go_by_key(
   if amounts.last() is some(last) {
     rest = amounts[..amounts.size - 1]
     amounts_go_by_key(member, positions, key, records, rest)
-    prove paired(records, amounts) == paired(records, rest) + [(records[rest.size], last)]
   }
 }
 
@@ -175,7 +171,6 @@ proof fn shares_carry_over(
   require first.are_shares_of(a, shares), second.are_shares_of(b, others)
   require carry_over(first.numbers().hierarchy, a, second.numbers().hierarchy, b)
   claim every share in shares { others.has(share) } by {
-    a_share_is_a_transfer(first, a, shares, share)
     a_share_is_a_transfer(second, b, others, share)
   }
 }
