@@ -158,12 +158,12 @@ and one member's rows are in this table's order. Rows of 0 stay.
 | `:unspecified` | Higher member that has records | Their amounts | (unspecified Province: Germany) |
 | `:parentless` | Lower member with no parents | Its total | (no Province: Atlantis) |
 
-A million products with two million records are split in under a second (test/large.stet). A report keeps
+A million products with two million records are split in about a second (test/large.stet). A report keeps
 its own copy of the members, and each call of `rows` goes through all of them.
 
 ## What's proved
 These hold for all input, as long as memory lasts. No call panics if its arguments are in range. The
-claims are in ragged.stet and proved.stet.
+claims are in ragged.stet and proved.stet, and for the split report also in report.stet and split_rules.stet.
 
 **Input**
 - Input is refused for the reasons above, and for no others. The `Problem` names a fault that it has.
@@ -208,16 +208,33 @@ the same level and their origins have the same keys, in any order.
 
 Nothing is proved about two runs whose levels, members or links differ.
 
+**The split report**
+- Weights are refused for the reasons above, and for no others. The `WeightProblem` names a fault that
+  they have.
+- A member's total is its own records' amounts plus what it got. If it has parents, what it gave adds up
+  to that total. Every level's rows add up to the grand total. Nothing overflows.
+- There's a share for just the links that count, and a parent got what its child gave. `gave` and `got`
+  list each link once, in the order of the input.
+- Every share is less than one unit from its exact proportion, and a weight of 0 gets nothing. The units
+  that are left go to the largest fractions, and then to the keys that sort first.
+- A level has a row for each kind and member in the table above, and for no others, with the amount that
+  the table says.
+- Two reports on the same members, parents, records and weights, in any order, have the same totals and
+  shares, and the same amount in each row.
+
 ## What's only tested
 - The labels of new members, the wording of a `Problem`, and the order of `totals`.
+- The labels and order of the split report's rows, that no row is listed twice, and the wording of a
+  `WeightProblem`.
 - That adding up by `stands_for` gives an original member's old total, and that matching members have
   the same totals.
 - That evening out a result again changes nothing, and that a link that says nothing new adds no member.
-- That very large, wide and deep hierarchies finish (test/large.stet), and that a member with many
-  ancestors is quick to explain (tests/speed.tests). No limit on time or memory is proved.
+- That very large, wide and deep hierarchies are evened out and split (test/large.stet), and that a
+  member with many ancestors is quick to explain (tests/speed.tests). No limit on time or memory is proved.
 
 The range of a level, a record or an Id, and the number of amounts, are checked on every call.
 
 tests/rules.tests compares the package with a plain model, on every way to link six members on three
 levels, two to a level, and on random hierarchies of up to six levels. The random ones have names and
-repeated parents, and come in any order.
+repeated parents, and come in any order. The split report is compared with its own model on those, with
+random weights and amounts, and tests/split.tests has worked examples.
