@@ -1,7 +1,11 @@
 # Notes
 
 ## Open questions
-None.
+- **Should a level's rows still add up when they're shown in a unit?** The ticket rounds each row and the
+  grand total to the nearest, but then rows of 40, 40 and 40 in a unit of 100 would be 0, 0 and 0 above a
+  total of 1, which breaks rule 10. The ticket doesn't lift that rule, so it's kept: just where the nearest
+  numbers don't add up, as few rows as possible are rounded the other way, here to 1, 0 and 0. None of
+  the ticket's cases is affected. If every row should be the nearest regardless, rule 10 needs an exception.
 
 ## What must always hold
 1. Every record has exactly one member at each level, and each of those is inside the one above it.
@@ -18,9 +22,12 @@ None.
 Those are about the evened-out hierarchy. In the split report:
 
 10. No unit is lost or counted twice: a member's shares add up to its total, if it has parents, and
-    every level's rows add up to the grand total.
+    every level's rows add up to the grand total, in whatever unit both are shown.
 11. Every share is less than one unit from its exact proportion, so a weight of 0 gets nothing.
 12. Reordering the members, parents, records or weights changes no amount.
+13. A unit changes only the amounts. I get the same rows in the same order, with the same kinds, keys
+    and labels, even those that come to 0.
+14. Every amount shown is less than one unit from the exact one, so a unit of 1 changes nothing.
 
 ## Other rules
 - Keys and level names are compared exactly, with no trimming or folding of case. They may be empty.
@@ -46,3 +53,8 @@ In the split report:
   counts, not all 0. Anything else is refused, even if the member has just one parent or nothing to split.
 - A level's rows are its own members, and then what skips it, ends above it or has no parent below it.
   Whether a row is there never depends on an amount, so records that cancel out still give a row of 0.
+- Rows and the grand total can be shown in a unit from 1 to 9223372036854775807, and a lower one panics.
+  The splitting, and a member's total and shares, stay exact.
+- In a unit, an amount is rounded to the nearest, with a half going away from 0. If a level's rows then
+  miss the grand total, those that were closest to rounding the other way do so, until they add up. On a
+  tie, the row that moves is the one whose key sorts first by bytes, and then a member's skipping row.
