@@ -4,6 +4,7 @@ import ./flow {
   Flow, Transfer, all_shares_come_from_below, are_apart, every_level_shows_everything, level_of,
   net, net_from_below,
 }
+import ./units { nearest }
 
 // What a row holds, for the member that it names.
 pub type RowKind =
@@ -38,7 +39,7 @@ internal fn report_on(take flow: Flow) -> SplitReport {
 pub fn SplitReport.rows(self, level: Size) -> List<Row> {
   require level < @flow.hierarchy.levels.size
   claim never panics
-  claim result.sum(row => row.amount) == @grand_total()
+  claim result.sum(row => row.amount) == @recorded()
   claim every row in result { @is_row(level, row) }
   claim every member, entry in @flow.hierarchy.members {
     every kind: RowKind {
@@ -83,6 +84,14 @@ pub fn SplitReport.rows(self, level: Size) -> List<Row> {
   proof every_level_shows_everything(@flow, level)
   rows.append(others)
   rows
+}
+
+// Returns the sum of all the records' amounts, as the nearest whole number of `unit`s. A half goes
+// away from 0.
+pub fn SplitReport.grand_total(self, unit: Int = 1) -> i128 {
+  require unit >= 1
+
+  nearest(@flow.own.sum(amount => amount else 0), unit)
 }
 
 // Returns a member's own records' amounts plus its children's shares, or none for an unknown key.
@@ -150,7 +159,7 @@ fn SplitReport.shares(self, transfers: [Transfer]) -> List<Share> {
 internal spec fn SplitReport.numbers(self) -> Flow { @flow }
 
 // The sum of all the records' amounts.
-pub spec fn SplitReport.grand_total(self) -> Int { @flow.own.sum(amount => amount else 0) }
+internal spec fn SplitReport.recorded(self) -> Int { @flow.own.sum(amount => amount else 0) }
 
 // The level should have a row of this kind for this member.
 pub spec fn SplitReport.has_row(self, level: Int, kind: RowKind, member: Size) -> Bool {

@@ -22,8 +22,8 @@ fn split(
   dimension.split(records.map(((_, amount)) => amount), weights)
 }
 
-// The shop, with these amounts and weights for Popup, which is in two categories.
-fn shop(amounts: [Int], weights: [(Str, Int)] = []) -> SplitReport {
+// The shop, with these records, and these weights for Popup, which is in two categories.
+fn shop_with(records: [(Str, Int)], weights: [(Str, Int)] = []) -> SplitReport {
   members = [
     member("Media", "Department"),
     member("Kids", "Department"),
@@ -35,10 +35,15 @@ fn shop(amounts: [Int], weights: [(Str, Int)] = []) -> SplitReport {
     member("Card", "Product", ["Media"]),
   ]
 
+  split(shop_levels, members, records, weights_of("Popup", weights))
+}
+
+// The shop's usual records, with these amounts for Popup.
+fn shop(amounts: [Int], weights: [(Str, Int)] = []) -> SplitReport {
   var records: List<(Str, Int)> = [("Atlas", 30), ("Kite", 18)]
   for amount in amounts { records.push(("Popup", amount)) }
   records.extend([("Card", 25), ("Kids", 15)])
-  split(shop_levels, members, records, weights_of("Popup", weights))
+  shop_with(records, weights)
 }
 
 fn listed(shares: List<Share>?) -> Text {
@@ -214,4 +219,36 @@ test "a level that's out of range, or the wrong number of amounts, panics" {
   expect tasks.isolated(
     () => dimension.split(List.filled(count, 1)).rows(level).size
   ) fails tasks.StopReport { .. }
+}
+
+fn shop_in_cents() -> SplitReport {
+  records = [("Atlas", 3020), ("Kite", 1790), ("Popup", 1230), ("Card", 2485), ("Kids", 1510)]
+  shop_with(records, [("Books", 1), ("Toys", 2)])
+}
+
+test "one report has a grand total in any unit" {
+  report = shop_in_cents()
+  expect report.grand_total(100) == 100 and report.grand_total(100_000) == 0
+  expect report.grand_total(1) == 10035 and report.grand_total() == 10035
+  expect split([], [], []).grand_total(100) == 0
+}
+
+test "an amount goes to the nearest unit, and a half goes away from 0" {
+  (amounts, shown): (List<Int>, Int) =
+    each(([249], 2), ([250], 3), ([-249], -2), ([-250], -3), ([40, 40, 40, 40], 2))
+  report = shop_with(amounts.map(amount => ("Atlas", amount)))
+  expect report.grand_total(100) == shown
+}
+
+test "a total that's too large for an Int can be shown in any unit" {
+  (unit, shown) = each((1000, 27670116110564327), (9223372036854775807, 3))
+  report = shop_with([("Atlas", 9223372036854775807); 3])
+  expect report.grand_total(unit) == shown
+}
+
+test "a unit below 1 panics" {
+  sim.allow_panics(1)
+  unit = each(0, -100, Int.min_value())
+  report = shop_in_cents()
+  expect tasks.isolated(() => report.grand_total(unit)) fails tasks.StopReport { .. }
 }
