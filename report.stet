@@ -4,7 +4,7 @@ import ./flow {
   Flow, Transfer, all_shares_come_from_below, are_apart, every_level_shows_everything, level_of,
   net, net_from_below,
 }
-import ./units { nearest }
+import ./units { nearest, round_rows }
 
 // What a row holds, for the member that it names.
 pub type RowKind =
@@ -36,8 +36,19 @@ internal fn report_on(take flow: Flow) -> SplitReport {
 
 // Returns rows that add up to the grand total. The level's own members come first, and then the
 // other rows. Both follow the order that the members were given in.
-pub fn SplitReport.rows(self, level: Size) -> List<Row> {
-  require level < @flow.hierarchy.levels.size
+//
+// Each amount is the nearest whole number of `unit`s, with a half going away from 0. If those don't
+// add up to `grand_total(unit)`, the rows that were closest to rounding the other way do so.
+pub fn SplitReport.rows(self, level: Size, unit: Int = 1) -> List<Row> {
+  require level < @flow.hierarchy.levels.size, unit >= 1
+
+  var rows = @exact_rows(level)
+  if unit > 1 { round_rows(edit rows, @grand_total(), unit) }
+  rows
+}
+
+fn SplitReport.exact_rows(self, level: Size) -> List<Row> {
+  proved require level < @flow.hierarchy.levels.size
   claim never panics
   claim result.sum(row => row.amount) == @recorded()
   claim every row in result { @is_row(level, row) }

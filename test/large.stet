@@ -1,6 +1,7 @@
 // Evens out and splits hierarchies that are large in different ways, and prints how long each took.
 
 import ragged { Dimension, Member, Weight, even_out }
+import random
 
 fn check(name: Str, levels: [Text], members: [Member], records: [Text], expected_members: Int) {
   start = Clock.monotonic()
@@ -106,8 +107,36 @@ fn deep() {
   check("deep", levels, members, members.map(member => member.key), 2000 + 999 + 999 * 1000)
 }
 
+// A million rows in no order are shown in a unit. The fewer amounts there are, the more rows tie,
+// and with only halves, every other row has to round the other way.
+fn in_a_unit() {
+  var rng = random.new(1)
+  var keys = List.filled_by(1_000_000, n => "warehouse-product-{n}")
+  rng.shuffle(edit keys)
+  dimension = even_out(["Product"], keys.map(key => Member { key, level: "Product" }), keys)
+  for (least, count) in [(-1_000_000, 2_000_000), (0, 100), (50, 1)] {
+    report = dimension.split(keys.map(_ => least + rng.below(count)))
+    start = Clock.monotonic()
+    exact = report.rows(0)
+    listed = Clock.monotonic()
+    rows = report.rows(0, 100)
+    name = "{count.with_noun("amount", "amounts")} from {least}"
+    Console.print("{name}: listed in {listed - start}, in a unit in {Clock.monotonic() - listed}")
+    if rows.size != exact.size or rows.sum(row => row.amount) != report.grand_total(100) {
+      panic("{name}: the rows don't add up")
+    }
+
+    for at, row in rows {
+      if row.key != exact[at].key or (row.amount * 100 - exact[at].amount).abs() >= 100 {
+        panic("{name}: {row.key} is out of place, or a unit from exact")
+      }
+    }
+  }
+}
+
 fn main() {
   catalog()
   wide()
   deep()
+  in_a_unit()
 }

@@ -50,8 +50,8 @@ fn listed(shares: List<Share>?) -> Text {
   (shares else panic("no such member")).map(share => "{share.key} {share.amount}").join("; ")
 }
 
-fn printed(report: SplitReport, level: Size) -> Text {
-  report.rows(level).map(row => "{row.label} {row.amount}").join("; ")
+fn printed(report: SplitReport, level: Size, unit: Int = 1) -> Text {
+  report.rows(level, unit).map(row => "{row.label} {row.amount}").join("; ")
 }
 
 test "a member with no weights splits equally" {
@@ -108,7 +108,7 @@ test "keys are compared by their bytes, and names don't matter" {
   expect report.total(first) == 1 and report.total(second) == 0
 }
 
-fn map_of_europe(weights: [Weight] = []) -> SplitReport {
+fn europe_with(records: [(Str, Int)], weights: [Weight] = []) -> SplitReport {
   members = [
     member("Germany", "Country"),
     member("Austria", "Country"),
@@ -121,6 +121,10 @@ fn map_of_europe(weights: [Weight] = []) -> SplitReport {
     member("Lemuria", "City"),
   ]
 
+  split(["Country", "Province", "City"], members, records, weights)
+}
+
+fn map_of_europe(weights: [Weight] = []) -> SplitReport {
   records = [
     ("Munich", 50),
     ("Berlin", 30),
@@ -130,7 +134,7 @@ fn map_of_europe(weights: [Weight] = []) -> SplitReport {
     ("Atlantis", 2),
   ]
 
-  split(["Country", "Province", "City"], members, records, weights)
+  europe_with(records, weights)
 }
 
 test "a link that says nothing new gets no share" {
@@ -233,22 +237,100 @@ test "one report has a grand total in any unit" {
   expect split([], [], []).grand_total(100) == 0
 }
 
+test "rows can be shown in dollars, while totals and shares stay in cents" {
+  report = shop_in_cents()
+  expect printed(report, 0, 100) == "Media 59; Kids 41"
+  expect printed(report, 1, 100)
+    == "Books 34; Toys 26; (no Category, in Media) 25; (unspecified Category: Kids) 15"
+  expect printed(report, 2, 100)
+    == "Atlas 30; Kite 18; Popup 12; Card 25; (unspecified Product: Kids) 15"
+  expect listed(report.gave("Popup")) == "Books 410; Toys 820" and report.total("Media") == 5915
+}
+
+test "a unit of 1 changes nothing, and rows that come to 0 stay" {
+  report = shop_in_cents()
+  level = each(0..3)
+  expect printed(report, 0, 1) == "Media 5915; Kids 4120"
+  expect report.rows(level, 1) == report.rows(level)
+  expect report.rows(level, 100_000) == report.rows(level).map(row => Row { ..row, amount: 0 })
+}
+
+test "every kind of row can be shown in thousands" {
+  report = europe_with([
+    ("Munich", 50200),
+    ("Berlin", 29900),
+    ("Hamburg", 5000),
+    ("Border", 8200),
+    ("Germany", 19800),
+    ("Atlantis", 300),
+  ])
+
+  expect report.grand_total(1000) == 113
+  expect printed(report, 0, 1000)
+    == "Germany 109; Austria 4; (no Country: Atlantis) 0; (no Country: Lemuria) 0"
+  expect printed(report, 1, 1000)
+    == "Bavaria 54; (no Province, in Germany) 35; (unspecified Province: Germany) 20; "
+      + "(no Province, in Austria) 4; (no Province: Atlantis) 0; (no Province: Lemuria) 0"
+}
+
+fn expect_only_atlas(report: SplitReport, unit: Int, shown: Int) {
+  expect printed(report, 0, unit) == "Media {shown}; Kids 0"
+  expect printed(report, 1, unit) == "Books {shown}; Toys 0; (no Category, in Media) 0"
+  expect printed(report, 2, unit) == "Atlas {shown}; Kite 0; Popup 0; Card 0"
+}
+
 test "an amount goes to the nearest unit, and a half goes away from 0" {
   (amounts, shown): (List<Int>, Int) =
     each(([249], 2), ([250], 3), ([-249], -2), ([-250], -3), ([40, 40, 40, 40], 2))
   report = shop_with(amounts.map(amount => ("Atlas", amount)))
   expect report.grand_total(100) == shown
+  expect_only_atlas(report, 100, shown)
 }
 
 test "a total that's too large for an Int can be shown in any unit" {
   (unit, shown) = each((1000, 27670116110564327), (9223372036854775807, 3))
   report = shop_with([("Atlas", 9223372036854775807); 3])
   expect report.grand_total(unit) == shown
+  expect_only_atlas(report, unit, shown)
 }
 
 test "a unit below 1 panics" {
   sim.allow_panics(1)
   unit = each(0, -100, Int.min_value())
+  is_total = each(true, false)
   report = shop_in_cents()
-  expect tasks.isolated(() => report.grand_total(unit)) fails tasks.StopReport { .. }
+  expect tasks.isolated(() => if is_total {
+    report.grand_total(unit)
+  } else {
+    report.rows(0, unit)[0].amount
+  }) fails tasks.StopReport { .. }
+}
+
+// Returns what a unit of 100 shows for members that have these keys and amounts.
+fn in_hundreds(records: [(Str, Int)]) -> List<i128> {
+  report = split(["Store"], records.map(((key, _)) => member(key, "Store")), records)
+  shown = report.rows(0, 100).map(row => row.amount)
+  expect shown.sum() == report.grand_total(100)
+  shown
+}
+
+test "if the nearest numbers don't add up, the rows that were closest round the other way" {
+  expect in_hundreds([("a", 130), ("b", 240), ("c", 320)]) == [1, 3, 3]
+  expect in_hundreds([("a", 170), ("b", 260), ("c", 380)]) == [2, 2, 4]
+  expect in_hundreds([("a", -130), ("b", -240), ("c", -320)]) == [-1, -3, -3]
+  expect in_hundreds([("a", 0), ("b", 130), ("c", -260), ("d", 500)]) == [0, 1, -2, 5]
+  expect in_hundreds([("a", 41), ("b", 44), ("c", 42), ("d", 43)]) == [0, 1, 0, 1]
+}
+
+test "if the nearest numbers do add up, none is changed" {
+  expect in_hundreds([("a", -50), ("b", 50)]) == [-1, 1]
+  expect in_hundreds([("a", 49), ("b", 49), ("c", 51), ("d", 51)]) == [0, 0, 1, 1]
+}
+
+test "of rows that were equally close, the first key moves, whatever its position" {
+  expect in_hundreds([("b", 40), ("a", 40), ("c", 40)]) == [0, 1, 0]
+  expect in_hundreds([("b", -40), ("a", -40), ("c", -40)]) == [0, -1, 0]
+  expect in_hundreds([("a", 50), ("Z", 50)]) == [1, 0]
+  expect printed(shop_with([("Media", 40), ("Card", 40)]), 1, 100)
+    == "Books 0; Toys 0; (no Category, in Media) 1; (unspecified Category: Media) 0"
 }
