@@ -20,11 +20,22 @@ pub fn round_rows(edit rows: [Row], total: i128, unit: Int) {
   shortfall = (losses.sum() - loss(total, unit)) / unit
   if shortfall == 0 { return }
 
-  // A tie doesn't go by position, since reordering the members mustn't change an amount.
+  // A row's distance is how far it is from the half at which it would have rounded that way.
   step = shortfall.sign()
-  var order = List.filled_by(rows.size, at => at)
-  order.sort_by(at => (-step * losses[at], rows[at].key[..], Int(rows[at].kind)))
+  order = closest_first(rows, losses.map(lost => Int(unit / 2 - step * lost)))
   for at in order[..Int(shortfall.abs())] { rows[at].amount += step }
+}
+
+// Returns the rows' positions, from the least distance up. A tie goes by key before position, since
+// reordering the members mustn't change an amount.
+fn closest_first(rows: [Row], distances: [Int]) -> List<Int> {
+  proved require distances.size == rows.size
+
+  // Two stable sorts are several times faster than one by both.
+  var order = List.filled_by(rows.size, at => at)
+  order.sort_by(at => rows[at].key[..])
+  order.sort_by_int(at => distances[at])
+  order
 }
 
 // Returns what rounding to the nearest unit takes off an amount, which is negative if it adds.
