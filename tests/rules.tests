@@ -465,8 +465,52 @@ test "the split report agrees with the model on random hierarchies" (seed: u64) 
   }
 }
 
-fn row_amounts(report: SplitReport, level: Size) -> Map<(RowKind, Text), i128> {
-  Map.of(report.rows(level), row => ((row.kind, row.key), row.amount))
+fn nearest(amount: i128, unit: Int) -> i128 {
+  amount.sign() * ((2 * amount.abs() + unit) / (2 * i128(unit)))
+}
+
+fn Sales.grand_total(self, unit: Int) -> i128 {
+  nearest(@amounts.sum(amount => i128(amount)), unit)
+}
+
+// Until the rows add up, the one that would then be least wrong moves by a unit.
+fn Sales.rows_in(self, level: Size, unit: Int) -> List<Row> {
+  exact = @rows(level)
+  var rows = exact.map(row => Row { ..row, amount: nearest(row.amount, unit) })
+  loop {
+    step = (@grand_total(unit) - rows.sum(row => row.amount)).sign()
+    if step == 0 { return rows }
+    ranks = List.filled_by(rows.size, at => {
+      error = (rows[at].amount + step) * unit - exact[at].amount
+      (error.abs(), copy rows[at].key, rows[at].kind is not :skipping, at)
+    })
+
+    (_, _, _, best) = ranks.min() else panic("no rows")
+    rows[best].amount += step
+  }
+}
+
+// Small units make halves and ties likely.
+const units = [1, 2, 3, 4, 10, 100, 1 << 62, Int.max_value() - 1, Int.max_value()]
+
+test "rows in a unit agree with the model, add up and stay within a unit of exact" (seed: u64) {
+  var rng = random.new(seed)
+  sales = random_sales(edit rng)
+  report = sales.report()
+  for level in 0..sales.input.levels.size {
+    exact = report.rows(level)
+    for unit in units {
+      rows = report.rows(level, unit)
+      expect report.grand_total(unit) == sales.grand_total(unit)
+      expect rows == sales.rows_in(level, unit)
+      expect rows.sum(row => row.amount) == report.grand_total(unit)
+      for at, row in rows { expect (row.amount * unit - exact[at].amount).abs() < unit }
+    }
+  }
+}
+
+fn row_amounts(report: SplitReport, level: Size, unit: Int) -> Map<(RowKind, Text), i128> {
+  Map.of(report.rows(level, unit), row => ((row.kind, row.key), row.amount))
 }
 
 test "members, parents, records and weights in another order give the same amounts" (seed: u64) {
@@ -478,7 +522,9 @@ test "members, parents, records and weights in another order give the same amoun
   first = sales.report()
   second = Sales { input, amounts: sales.amounts.reversed(), weights }.report()
   for level in 0..input.levels.size {
-    expect row_amounts(first, level) == row_amounts(second, level)
+    for unit in units {
+      expect row_amounts(first, level, unit) == row_amounts(second, level, unit)
+    }
   }
 
   for key in input.keys() {
