@@ -33,7 +33,7 @@ Bavaria = 50
 (unspecified Province: Germany) = 20
 ```
 [demo/main.stet](demo/main.stet) is a longer program, with a product that's in two categories,
-and prints both kinds of report.
+and prints both kinds of report, the second in dollars as well as cents.
 
 ## What it adds
 | In the input | The new member's `origin` | Its `label` |
@@ -123,11 +123,13 @@ is, so you can call it again with others. It returns a `SplitReport`, whose amou
 | Call | What it returns |
 |-|-|
 | `rows(level)` | The level's rows, each with a `kind`, an original member's `key`, a `label` and an `amount` |
+| `grand_total()` | The sum of all the records' amounts, which every level's rows add up to |
+| `rows(level, unit)`, `grand_total(unit)` | The same, [in a unit](#in-dollars-or-thousands) |
 | `total(key)` | The member's own records' amounts plus its children's shares |
 | `gave(key)`, `got(key)` | A `Share`, with a `key` and an `amount`, for each of its parents or children over the links that count, 0 included, in the order of `members` |
 
-The last three return none for an unknown key. A level that's out of range panics, as does the wrong
-number of amounts.
+The last three return none for an unknown key. A level that's out of range panics, as does a unit
+below 1 or the wrong number of amounts.
 
 **Splitting.** A member's total, and not each record, is split in proportion to its parents' weights.
 Each gets its exact share rounded down. The units left go one each to the largest fractions, and a tie
@@ -137,6 +139,16 @@ doesn't count.
 
 **Separate reports, such as two months', can round differently from one report on both.** If Popup sells
 1 in each month and has no weights, Books gets both units. In one report, Books and Toys get 1 each.
+
+**Ties always favor the same parents, which matters when the amounts are small.** With a week's sales
+counted in pieces, the first of 20 departments came out 19% over its exact share, and the last 12% under.
+The remedy is to multiply the amounts by 1,000, and ask for the rows in a unit of 1,000, so that a tie only
+decides a thousandth of a piece. `total`, `gave` and `got` are then in thousandths.
+
+```stet
+report = dimension.split(pieces.map(count => count * 1000), weights)
+rows = report.rows(0, unit: 1000)
+```
 
 **Weights** are whole numbers from 0 to 1,000,000,000. A member that has none splits equally. Otherwise
 it needs one for each link that counts, or `split` fails with a `WeightProblem` that names the member.
@@ -160,6 +172,37 @@ and one member's rows are in this table's order. Rows of 0 stay.
 
 A million products with two million records are split in about a second (test/large.stet). A report keeps
 its own copy of the members, and each call of `rows` goes through all of them.
+
+### In dollars or thousands
+A unit is a whole number from 1 to 9223372036854775807. With amounts in cents, 100 gives dollars and
+100,000 gives thousands. In the program above:
+
+```stet
+report = dimension.split([1230, 2485, 1510])
+for row in report.rows(1, unit: 100) { Console.print("{row.label} = {row.amount}") }
+Console.print("Total = {report.grand_total(unit: 100)}")
+```
+```text
+Books = 6
+Toys = 6
+(no Category, in Media) = 25
+(unspecified Category: Kids) = 15
+Total = 52
+```
+
+The splitting is still done on the exact amounts, so one report can be shown in several units, and `total`,
+`gave` and `got` stay exact. A unit changes only the rows' amounts, and rows that come to 0 stay.
+A million rows in a unit take well under a second (test/large.stet).
+
+**Rounding.** Each row and the grand total are divided by the unit and rounded to the nearest whole number,
+with a half going away from 0.
+
+**The rows still add up, so a row isn't always the nearest number.** If the nearest numbers miss the grand
+total, just enough rows are rounded the other way, starting with those that were closest to a half. In a unit
+of 100, rows of 130, 240 and 320 are shown as 1, 3 and 3, for a total of 7. On a tie, the row that moves is
+the one whose key sorts first by bytes, and then the first of that member's rows. Every amount is still less
+than one unit from the exact one. Each level is rounded by itself, so a parent's row can differ from the sum
+of its children's, even if it has only one.
 
 ## What's proved
 These hold for all input, as long as memory lasts. No call panics if its arguments are in range. The

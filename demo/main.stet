@@ -3,7 +3,7 @@
 import ragged { Dimension, Member, SplitReport, Weight }
 import unicode
 
-data Sale { item: Text, dollars: Int }
+data Sale { item: Text, cents: Int }
 
 const levels: List<Text> = ["Department", "Category", "Product"]
 
@@ -20,11 +20,11 @@ const catalog: List<Member> = [
 ]
 
 const sales: List<Sale> = [
-  Sale { item: "Atlas", dollars: 30 },
-  Sale { item: "Kite", dollars: 18 },
-  Sale { item: "Pop-up book", dollars: 12 },
-  Sale { item: "Gift card", dollars: 25 },
-  Sale { item: "Kids", dollars: 15 },  // It was rung up against a whole department.
+  Sale { item: "Atlas", cents: 3020 },
+  Sale { item: "Kite", cents: 1790 },
+  Sale { item: "Pop-up book", cents: 1230 },
+  Sale { item: "Gift card", cents: 2485 },
+  Sale { item: "Kids", cents: 1510 },  // It was rung up against a whole department.
 ]
 
 // In the split report, the pop-up book counts twice as much for Toys as for Books.
@@ -43,8 +43,8 @@ fn print_paths(dimension: Dimension) {
 }
 
 fn print_totals(dimension: Dimension, level: Size) {
-  totals = dimension.totals(level, sales.map(sale => sale.dollars))
-  var rows: List<List<Text>> = [[levels[level], "Sales"]]
+  totals = dimension.totals(level, sales.map(sale => sale.cents))
+  var rows: List<List<Text>> = [[levels[level], "Cents"]]
   for id, total in totals { rows.push([dimension.label(id), "{total}"]) }
   rows.push(["Total", "{totals.values().sum()}"])
   Console.print(unicode.format_table(rows, [:left, :right]))
@@ -53,19 +53,18 @@ fn print_totals(dimension: Dimension, level: Size) {
 // Maps the categories back to the original ones, whose totals overlap and so don't add up.
 fn print_original_categories(dimension: Dimension) {
   var originals = Map<Text, i128>()
-  for id, total in dimension.totals(1, sales.map(sale => sale.dollars)) {
+  for id, total in dimension.totals(1, sales.map(sale => sale.cents)) {
     for key in dimension.stands_for(id) { originals.get_or_insert(key, 0) += total }
   }
 
   for key, total in originals { Console.print("Everything in {key}, shared or not: {total}") }
 }
 
-// The split report has no combined members, and still adds up.
-fn print_split(report: SplitReport, level: Size) {
-  split = report.rows(level)
-  var rows: List<List<Text>> = [[levels[level], "Split sales"]]
-  for row in split { rows.push([row.label, "{row.amount}"]) }
-  rows.push(["Total", "{split.sum(row => row.amount)}"])
+// The split report has no combined members, and still adds up, in any unit.
+fn print_split(report: SplitReport, level: Size, unit: Int, unit_name: Str) {
+  var rows: List<List<Text>> = [[levels[level], "Split {unit_name}"]]
+  for row in report.rows(level, unit) { rows.push([row.label, "{row.amount}"]) }
+  rows.push(["Total", "{report.grand_total(unit)}"])
   Console.print(unicode.format_table(rows, [:left, :right]))
 }
 
@@ -83,8 +82,9 @@ fn main() {
   print_original_categories(dimension)
 
   Console.print("")
-  report = dimension.split(sales.map(sale => sale.dollars), weights)
-  for level in 0..levels.size { print_split(report, level) }
+  report = dimension.split(sales.map(sale => sale.cents), weights)
+  for level in 0..levels.size { print_split(report, level, 1, "cents") }
+  for level in 0..levels.size { print_split(report, level, 100, "dollars") }
   print_explanation(report, "Books")
   Console.print("Separate reports, such as two months', can round differently from one on both.")
 }

@@ -334,3 +334,13 @@ test "of rows that were equally close, the first key moves, whatever its positio
   expect printed(shop_with([("Media", 40), ("Card", 40)]), 1, 100)
     == "Books 0; Toys 0; (no Category, in Media) 1; (unspecified Category: Media) 0"
 }
+
+test "multiplying small amounts by 1,000, as README.md advises, evens out the ties" {
+  (scale, shown) = each((1, "a 300; b 0; c 0"), (1000, "a 100; b 100; c 100"))
+  departments: List<Text> = ["a", "b", "c"]
+  products = List.filled_by(300, n => "p{n}")
+  members = departments.map(key => member(key, "Department"))
+    + products.map(key => member(key, "Product", departments))
+  report = even_out(shop_levels, members, products).split(List.filled(300, scale))
+  expect printed(report, 0, scale) == shown
+}
