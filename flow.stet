@@ -36,6 +36,7 @@ pub type Flow {
   claim are_mirrored(@hierarchy, @gave, @got)
   // Splitting never adds to what's still to be split, ignoring signs, so no sum can overflow.
   claim unsplit(@own, @got, @settled) <= max_total
+  claim @own.sum(amount => magnitude(amount else 0)) <= max_total
   claim every member in 0..@got.size { held(@own, @got, member) <= max_total }
 
 // `records` has the member that each of the amounts is against.
@@ -114,6 +115,22 @@ pub fn Flow.got_from_below(self, member: Size, level: Size) -> i128? {
 
     prove gross(@got[member][..at + 1]) <= gross(@got[member]) <= max_total
     if @hierarchy.members[transfer.other].level > level { sum = (sum else 0) + transfer.amount }
+  }
+
+  sum
+}
+
+// Adds up all the records' amounts.
+pub fn Flow.grand_total(self) -> i128 {
+  claim result == @own.sum(amount => amount else 0)
+
+  var sum: i128 = 0
+  for member, own in @own {
+    invariant sum == @own[..member].sum(amount => amount else 0)
+    invariant magnitude(sum) <= @own[..member].sum(amount => magnitude(amount else 0))
+
+    prove @own[..member + 1].sum(amount => magnitude(amount else 0)) <= max_total
+    sum += own else 0
   }
 
   sum

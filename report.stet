@@ -4,7 +4,8 @@ import ./flow {
   Flow, Transfer, all_shares_come_from_below, are_apart, every_level_shows_everything, level_of,
   net, net_from_below,
 }
-import ./units { nearest, round_rows }
+import ./shares { magnitude }
+import ./units { are_listed_once, are_shown_in, nearest, round_rows, rounded }
 
 // What a row holds, for the member that it names.
 pub type RowKind =
@@ -41,6 +42,12 @@ internal fn report_on(take flow: Flow) -> SplitReport {
 // add up to `grand_total(unit)`, the rows that were closest to rounding the other way do so.
 pub fn SplitReport.rows(self, level: Size, unit: Int = 1) -> List<Row> {
   require level < @flow.hierarchy.levels.size, unit >= 1
+  claim never panics
+  claim result.sum(row => row.amount) == rounded(@recorded(), unit)
+  spec exact = @exact_rows(level)
+  claim if unit == 1 { result == exact }
+  claim are_shown_in(unit, exact, result)
+  claim every at, row in result { magnitude(row.amount * unit - exact[at].amount) < unit }
 
   var rows = @exact_rows(level)
   if unit > 1 { round_rows(edit rows, @grand_total(), unit) }
@@ -51,7 +58,7 @@ fn SplitReport.exact_rows(self, level: Size) -> List<Row> {
   proved require level < @flow.hierarchy.levels.size
   claim never panics
   claim result.sum(row => row.amount) == @recorded()
-  claim every row in result { @is_row(level, row) }
+  claim are_listed_once(result) and every row in result { @is_row(level, row) }
   claim every member, entry in @flow.hierarchy.members {
     every kind: RowKind {
       if @has_row(level, kind, member) {
@@ -66,6 +73,15 @@ fn SplitReport.exact_rows(self, level: Size) -> List<Row> {
       == range_list(0, member).sum(done => @flow.shown_at(level, done))
     invariant (every row in rows { @is_row(level, row) })
       and every row in others { @is_row(level, row) }
+    invariant are_listed_once(rows) and are_listed_once(others)
+    invariant every row in rows {
+      row.kind is :original and (@flow.hierarchy.find(row.key) else member) < member
+    }
+
+    invariant every row in others {
+      row.kind is not :original and (@flow.hierarchy.find(row.key) else member) < member
+    }
+
     invariant every done in 0..member {
       every kind: RowKind {
         key = @flow.hierarchy.members[done].key
@@ -101,8 +117,11 @@ fn SplitReport.exact_rows(self, level: Size) -> List<Row> {
 // away from 0.
 pub fn SplitReport.grand_total(self, unit: Int = 1) -> i128 {
   require unit >= 1
+  claim never panics
+  claim result == rounded(@recorded(), unit)
+  claim if unit == 1 { result == @recorded() }
 
-  nearest(@flow.own.sum(amount => amount else 0), unit)
+  nearest(@flow.grand_total(), unit)
 }
 
 // Returns a member's own records' amounts plus its children's shares, or none for an unknown key.

@@ -7,8 +7,9 @@ import ./ragged { Row, Share, SplitReport, Weight }
 import ./reordering {
   carry_over, start_alike, the_same_weights_give_the_same_links, twins_come_out_alike,
 }
-import ./shares { extra, fraction, is_fair, shares_are_fair }
+import ./shares { extra, fraction, is_fair, magnitude, shares_are_fair }
 import ./twins { are_alike, twin }
+import ./units { are_among_rows, is_like, rounded, the_same_rows_show_the_same }
 import ./weights { a_link_has_one_weight, is_link, weight_of }
 
 // Each record's key, with its amount.
@@ -151,6 +152,27 @@ pub proof fn shares_go_by_weight(
   }
 }
 
+// A unit changes only the amounts. Each is less than one unit from the exact one, they still add up
+// to the grand total, and they're the nearest numbers whenever those do.
+pub proof fn a_unit_changes_only_the_amounts(report: SplitReport, level: Size, unit: Int) {
+  require level < report.numbers().hierarchy.levels.size, unit >= 1
+  claim if report.rows(level) returns exact and report.rows(level, unit) returns shown {
+    shown.size == exact.size and every at, row in shown {
+      is_like(row, exact[at]) and magnitude(row.amount * unit - exact[at].amount) < unit
+    }
+  }
+
+  claim if report.rows(level, unit) returns shown {
+    shown.sum(row => row.amount) == report.grand_total(unit)
+  }
+
+  claim if report.rows(level) returns exact
+      and report.rows(level, unit) returns shown
+      and exact.sum(row => rounded(row.amount, unit)) == report.grand_total(unit) {
+    every at, row in shown { row.amount == rounded(exact[at].amount, unit) }
+  }
+}
+
 // The input to a report, which was made from it.
 spec data Run {
   members: List<Member>,
@@ -166,21 +188,23 @@ spec fn Run.is_on(self, levels: [Text]) -> Bool {
     and @dimension.is_split_into(@report, @amounts, @weights)
 }
 
-// Reordering the members, parents, records or weights changes no amount.
+// Reordering the members, parents, records or weights changes no amount, in any unit.
 pub proof fn the_order_changes_no_amount(
   levels: [Text],
   first: Run,
   second: Run,
   key: Text,
   level: Size,
+  unit: Int,
 ) {
-  require first.is_on(levels), second.is_on(levels), level < levels.size
+  require first.is_on(levels), second.is_on(levels), level < levels.size, unit >= 1
   require are_among(first.members, second.members), are_among(second.members, first.members)
   require is_permutation(
     paired(first.records, first.amounts),
     paired(second.records, second.amounts),
   )
   require is_permutation(first.weights, second.weights)
+  claim first.report.grand_total(unit) == second.report.grand_total(unit)
   claim first.report.total(key) == second.report.total(key)
   claim if first.report.gave(key) is some(shares) {
     second.report.gave(key) is some(others) and every share in shares { others.has(share) }
@@ -190,7 +214,8 @@ pub proof fn the_order_changes_no_amount(
     second.report.got(key) is some(others) and every share in shares { others.has(share) }
   }
 
-  claim if first.report.rows(level) returns rows and second.report.rows(level) returns others {
+  claim if first.report.rows(level, unit) returns rows
+      and second.report.rows(level, unit) returns others {
     every row in rows {
       any other in others {
         other.kind == row.kind and other.key == row.key and other.amount == row.amount
@@ -202,7 +227,16 @@ pub proof fn the_order_changes_no_amount(
     levels, first.dimension, first.members, first.records, second.dimension, second.members,
     second.records,
   )
+  prove paired(first.records, first.amounts).map(sale => sale.1) == first.amounts
+  prove paired(second.records, second.amounts).map(sale => sale.1) == second.amounts
+  permutation_sum(
+    paired(first.records, first.amounts),
+    paired(second.records, second.amounts),
+    sale => sale.1,
+  )
+  prove first.amounts.sum() == second.amounts.sum()
   reordered_runs_start_alike(levels, first, second)
+  reordered_runs_start_alike(levels, second, first)
   members_carry_over(first.report, second.report, key)
-  levels_carry_over(first.report, second.report, level)
+  units_carry_over(first.report, second.report, level, unit)
 }

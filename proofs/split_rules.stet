@@ -133,6 +133,25 @@ proof fn levels_carry_over(first: SplitReport, second: SplitReport, level: Size)
   }
 }
 
+proof fn units_carry_over(first: SplitReport, second: SplitReport, level: Size, unit: Int) {
+  require start_alike(first.numbers(), second.numbers()),
+    start_alike(second.numbers(), first.numbers())
+  require level < first.numbers().hierarchy.levels.size, unit >= 1
+  claim if first.rows(level, unit) returns rows and second.rows(level, unit) returns others {
+    are_among_rows(rows, others)
+  }
+
+  levels_carry_over(first, second, level)
+  levels_carry_over(second, first, level)
+  the_same_rows_show_the_same(
+    first.rows(level),
+    second.rows(level),
+    unit,
+    first.rows(level, unit),
+    second.rows(level, unit),
+  )
+}
+
 proof fn members_carry_over(first: SplitReport, second: SplitReport, key: Text) {
   require start_alike(first.numbers(), second.numbers())
   claim first.total(key) == second.total(key)
