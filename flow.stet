@@ -126,7 +126,6 @@ pub fn Flow.grand_total(self) -> i128 {
 
   var sum: i128 = 0
   for member, own in @own {
-    invariant sum == @own[..member].sum(amount => amount else 0)
     invariant magnitude(sum) <= @own[..member].sum(amount => magnitude(amount else 0))
 
     prove @own[..member + 1].sum(amount => magnitude(amount else 0)) <= max_total

@@ -227,6 +227,8 @@ pub proof fn the_order_changes_no_amount(
     levels, first.dimension, first.members, first.records, second.dimension, second.members,
     second.records,
   )
+
+  // Both runs have the same amounts, and so the same grand total.
   prove paired(first.records, first.amounts).map(sale => sale.1) == first.amounts
   prove paired(second.records, second.amounts).map(sale => sale.1) == second.amounts
   permutation_sum(
@@ -235,6 +237,8 @@ pub proof fn the_order_changes_no_amount(
     sale => sale.1,
   )
   prove first.amounts.sum() == second.amounts.sum()
+
+  // Rounding looks at a whole level, so the rows have to carry over in both directions.
   reordered_runs_start_alike(levels, first, second)
   reordered_runs_start_alike(levels, second, first)
   members_carry_over(first.report, second.report, key)

@@ -71,7 +71,6 @@ fn find_shortfall(losses: [Loss], total_loss: Loss, unit: Int) -> Int {
   claim never panics
   claim result == (losses.sum() - total_loss) / unit
 
-  proof sum_bounds(losses, amount => amount, -(1 << 62), 1 << 62)
   Int((losses.sum(amount => i128(amount)) - total_loss) / unit)
 }
 

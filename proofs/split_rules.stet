@@ -141,6 +141,7 @@ proof fn units_carry_over(first: SplitReport, second: SplitReport, level: Size, 
     are_among_rows(rows, others)
   }
 
+  // Neither report has an exact row that the other lacks.
   levels_carry_over(first, second, level)
   levels_carry_over(second, first, level)
   the_same_rows_show_the_same(

@@ -8,8 +8,6 @@ proof fn losses_make_the_shortfall(exact: [Row], unit: Int) {
     == shortfall_of(exact, unit) * unit
 
   sum_scaled(exact, unit, row => rounded(row.amount, unit), row => rounded(row.amount, unit) * unit)
-  prove exact.sum(row => lost(row.amount, unit))
-    == exact.sum(row => row.amount) - exact.sum(row => rounded(row.amount, unit) * unit)
 }
 
 // `order` has each row's position once, with those that move first at the front.
@@ -43,8 +41,6 @@ proof fn enough_rows_lost(exact: [Row], unit: Int, step: Int) {
 
   losses_make_the_shortfall(exact, unit)
   losses_are_small(exact, unit, step)
-  count = exact.count(row => step * lost(row.amount, unit) > 0)
-  prove (2 * magnitude(shortfall_of(exact, unit)) - 1) * unit <= count * unit
 }
 
 proof fn losses_are_small(exact: [Row], unit: Int, step: Int) {
@@ -130,22 +126,12 @@ pub proof fn the_same_rows_show_the_same(
   one = a.map(row => unlabeled(row))
   two = b.map(row => unlabeled(row))
   prove one.all_distinct(row => row) and two.all_distinct(row => row)
-  prove every row in one { two.has(row) }
-  prove every row in two { one.has(row) }
   prove is_permutation(one, two)
   prove every row in a {
     shown_amount(a, unit, row) == shown_amount(b, unit, unlabeled(row))
   } by {
     labels_are_ignored(a, unit, row)
     the_order_is_ignored(one, two, unit, unlabeled(row))
-    labels_are_ignored(b, unit, unlabeled(row))
-  }
-
-  prove every row in b {
-    shown_amount(b, unit, row) == shown_amount(b, unit, unlabeled(row))
-  } by {
-    labels_are_ignored(b, unit, row)
-    labels_are_ignored(b, unit, unlabeled(row))
   }
 }
 
@@ -160,6 +146,4 @@ proof fn labels_are_ignored(rows: [Row], unit: Int, row: Row) {
 proof fn the_order_is_ignored(a: [Row], b: [Row], unit: Int, row: Row) {
   require unit >= 1, is_permutation(a, b)
   claim shown_amount(a, unit, row) == shown_amount(b, unit, row)
-
-  prove shortfall_of(a, unit) == shortfall_of(b, unit)
 }
