@@ -206,7 +206,8 @@ of its children's, even if it has only one.
 
 ## What's proved
 These hold for all input, as long as memory lasts. No call panics if its arguments are in range. The
-claims are in ragged.stet and proved.stet, and for the split report also in report.stet and split_rules.stet.
+claims are in ragged.stet and proved.stet, and for the split report also in report.stet, units.stet and
+split_rules.stet.
 
 **Input**
 - Input is refused for the reasons above, and for no others. The `Problem` names a fault that it has.
@@ -261,23 +262,29 @@ Nothing is proved about two runs whose levels, members or links differ.
 - Every share is less than one unit from its exact proportion, and a weight of 0 gets nothing. The units
   that are left go to the largest fractions, and then to the keys that sort first.
 - A level has a row for each kind and member in the table above, and for no others, with the amount that
-  the table says.
+  the table says. No row is listed twice.
+- A unit changes only the amounts: the rows have the same order, kinds, keys and labels. Every amount shown
+  is less than one unit from the exact one, and a unit of 1 changes nothing.
+- In any unit, the grand total is the nearest whole number, with a half going away from 0, and every level's
+  rows add up to it. The rows are the nearest numbers too whenever those add up. Otherwise just enough of
+  them move by one, chosen by the rule above.
 - Two reports on the same members, parents, records and weights, in any order, have the same totals and
-  shares, and the same amount in each row.
+  shares, and in any unit the same grand total and the same amount in each row.
 
 ## What's only tested
 - The labels of new members, the wording of a `Problem`, and the order of `totals`.
-- The labels and order of the split report's rows, that no row is listed twice, and the wording of a
-  `WeightProblem`.
+- The labels and order of the split report's exact rows, and the wording of a `WeightProblem`.
+- That multiplying the amounts by 1,000 evens out ties.
 - That adding up by `stands_for` gives an original member's old total, and that matching members have
   the same totals.
 - That evening out a result again changes nothing, and that a link that says nothing new adds no member.
-- That very large, wide and deep hierarchies are evened out and split (test/large.stet), and that a
-  member with many ancestors is quick to explain (tests/speed.tests). No limit on time or memory is proved.
+- That very large, wide and deep hierarchies are evened out and split, and a million rows shown in a unit
+  (test/large.stet), and that a member with many ancestors is quick to explain (tests/speed.tests). No limit
+  on time or memory is proved.
 
-The range of a level, a record or an Id, and the number of amounts, are checked on every call.
+The range of a level, a unit, a record or an Id, and the number of amounts, are checked on every call.
 
 tests/rules.tests compares the package with a plain model, on every way to link six members on three
 levels, two to a level, and on random hierarchies of up to six levels. The random ones have names and
 repeated parents, and come in any order. The split report is compared with its own model on those, with
-random weights and amounts, and tests/split.tests has worked examples.
+random weights and amounts and in several units, and tests/split.tests has worked examples.
