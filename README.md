@@ -142,8 +142,10 @@ doesn't count.
 
 **Ties always favor the same parents, which matters when the amounts are small.** With a week's sales
 counted in pieces, the first of 20 departments came out 19% over its exact share, and the last 12% under.
-The remedy is to multiply the amounts by 1,000, and ask for the rows in a unit of 1,000, so that a tie only
-decides a thousandth of a piece. `total`, `gave` and `got` are then in thousandths.
+The remedy is to multiply the amounts by 1,000, and ask for the rows in a unit of 1,000, so that a tie between
+parents only decides a thousandth of a piece. `total`, `gave` and `got` are then in thousandths. Those
+thousandths can still pile up if members have hundreds of parents, and a tie
+[between rows](#in-dollars-or-thousands) still decides a whole piece.
 
 ```stet
 report = dimension.split(pieces.map(count => count * 1000), weights)
@@ -213,7 +215,7 @@ split_rules.stet.
 - Input is refused for the reasons above, and for no others. The `Problem` names a fault that it has.
 - An original member keeps its key, level and name: `find` gives it for its key, its `origin` and
   `stands_for` give just that key, and its `label` is its name, or else its key. No other key is found.
-- A regular hierarchy whose records are at the lowest level gets no new members, and keeps its links too.
+- A regular hierarchy whose records are at the lowest level gets no new members, and keeps its links.
   In a *regular* one, every member below the top lists just one parent, on the level just above it, and
   every member above the lowest level has a child.
 
@@ -221,13 +223,15 @@ split_rules.stet.
 - The result is regular.
 - Every record has one member at each level, and each is the child of the one before. One of them is
   the very member that the record is against.
-- Each member's total is the sum of its own records' amounts, and every level has the same grand total.
-- Where a record has no placeholder, another shares its member exactly when they had the same
-  ancestors from that level up.
+- In `totals`, a member has the amounts of just the records whose paths go through it, and every level
+  has the same grand total.
+- At a level where a record has no placeholder, another record shares its member exactly when the input put
+  both in the same members at that level and at every level above it.
 
 **New members**
-- A record has a placeholder just where it had no member or ancestor. No placeholder has two children,
-  and one at the lowest level only holds records that are against the same member.
+- A record's path has a placeholder at just those levels where the input gave it no member or ancestor.
+- No placeholder has two children, and one at the lowest level only holds records that are against the
+  same member.
 - No filler is needless: its member has records, or it's its parent's only child.
 - No combined member or gap is needless: each leads down to an original member.
 
@@ -243,8 +247,8 @@ split_rules.stet.
 - `origin`, `stands_for` and `ancestors` list keys in the order of the input, and `members_at` lists Ids
   by their index. None of them lists anything twice.
 
-**Between runs** on the same levels, members and links, in any order. Two members *match* if they're at
-the same level and their origins have the same keys, in any order.
+**Between runs** that have the same list of levels, and the same members and links in any order. Two members
+*match* if they're at the same level and their origins have the same keys, in any order.
 - Within one run, a member only matches itself.
 - Every member has a match, except a filler whose member has records in only that run.
 - Members that match have the same kind of origin, stand for the same keys, and have the same ancestors
@@ -255,26 +259,30 @@ Nothing is proved about two runs whose levels, members or links differ.
 **The split report**
 - Weights are refused for the reasons above, and for no others. The `WeightProblem` names a fault that
   they have.
-- A member's total is its own records' amounts plus what it got. If it has parents, what it gave adds up
-  to that total. Every level's rows add up to the grand total. Nothing overflows.
+- A member's total is the amounts recorded directly against it, plus what it got from its children. If it
+  has parents, what it gave them adds up to that total.
+- Every level's rows add up to the grand total, which is the sum of all the records. Nothing overflows.
 - There's a share for just the links that count, and a parent got what its child gave. `gave` and `got`
   list each link once, in the order of the input.
-- Every share is less than one unit from its exact proportion, and a weight of 0 gets nothing. The units
-  that are left go to the largest fractions, and then to the keys that sort first.
-- A level has a row for each kind and member in the table above, and for no others, with the amount that
-  the table says. No row is listed twice.
-- A unit changes only the amounts: the rows have the same order, kinds, keys and labels. Every amount shown
-  is less than one unit from the exact one, and a unit of 1 changes nothing.
+- Every share differs by less than 1 from its exact proportion of the child's total, and a weight of 0 gets
+  nothing. What's left after rounding down goes to the largest fractions, and then to the keys that sort first.
+- A level has just the rows that the table under **Rows** lists, each once, with the amount that it says.
+- A unit changes only the amounts: the rows have the same order, kinds, keys and labels. Each row is less than
+  one unit from its amount in `rows(level)`, and a unit of 1 changes nothing.
 - In any unit, the grand total is the nearest whole number, with a half going away from 0, and every level's
   rows add up to it. The rows are the nearest numbers too whenever those add up. Otherwise just enough of
-  them move by one, chosen by the rule above.
-- Two reports on the same members, parents, records and weights, in any order, have the same totals and
-  shares, and in any unit the same grand total and the same amount in each row.
+  them round the other way, starting with those that were closest to a half.
+- Reordering the members, parents, records or weights changes no total or share. Nor does it change the grand
+  total or any row's amount, in any unit.
+
+Those limits are on one share or one row, and the differences can pile up. A parent of many shared members can
+be far from its exact proportion of them. In a unit, a parent's row can be far from the sum of its children's
+rows: 100 products of 150 cents each can all show as 1 dollar, under a department that shows 150.
 
 ## What's only tested
 - The labels of new members, the wording of a `Problem`, and the order of `totals`.
-- The labels and order of the split report's exact rows, and the wording of a `WeightProblem`.
-- That multiplying the amounts by 1,000 evens out ties.
+- The labels and order of the split report's rows, and the wording of a `WeightProblem`.
+- That multiplying the amounts by 1,000 evens out ties between a few parents.
 - That adding up by `stands_for` gives an original member's old total, and that matching members have
   the same totals.
 - That evening out a result again changes nothing, and that a link that says nothing new adds no member.
