@@ -29,6 +29,17 @@ def readme_callers():
     return {"first": first, "split": split, "dollars": (start + ending + "}\n", dollars[1])}
 
 
+def every_call():
+    """Returns test/every_call.stet as a caller would write it, and what it prints here."""
+    path = PACKAGE / "test/every_call.stet"
+    source = path.read_text()
+    for module in PACKAGE.glob("*.stet"):
+        for call in re.findall(r"^pub fn (?:Dimension|SplitReport)(\.\w+\()", module.read_text(), re.M):
+            if call not in source:
+                sys.exit(f"{path.name} doesn't call {call})")
+    return source.replace("import ragged", "import local/ragged"), run(PACKAGE, "stet", "run", path)
+
+
 def run(folder, *command):
     """Runs a command with an empty cache, as on a machine that has never seen the package."""
     with tempfile.TemporaryDirectory() as cache:
@@ -63,7 +74,7 @@ def check(blank, name, source, expected):
 
 
 def main():
-    callers = readme_callers()
+    callers = {**readme_callers(), "every-call": every_call()}
     with tempfile.TemporaryDirectory() as folder:
         blank = Path(folder) / "blank"
         run(blank.parent, "stet", "new", blank.name, "tool", "empty")
