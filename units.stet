@@ -49,8 +49,9 @@ pub fn round_rows(edit rows: [Row], total: i128, unit: Int) {
 
   // A row's distance is how far it is from the half at which it would have rounded that way.
   step = if shortfall > 0 { 1 } else { -1 }
-  order = closest_first(rows, losses.map(amount => unit / 2 - step * amount))
-  prove is_ranked(exact, unit, step, order)
+  distances = losses.map(amount => unit / 2 - step * amount)
+  order = closest_first(rows, distances)
+  proof the_closest_move_first(exact, rows, distances, unit, step, order)
   proof the_first_few_move(exact, unit, order)
   spec nearest_sum = rows.sum(row => row.amount)
   for rank in 0..shortfall.abs() {

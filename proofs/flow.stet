@@ -80,6 +80,55 @@ proof fn sum_by_members(
   }
 }
 
+// The prover can find this for itself, but only by a search that's too long for a caller's release.
+proof fn sums_add(members: [Int], a: fn(Int) -> Int, b: fn(Int) -> Int, both: fn(Int) -> Int) {
+  require every member in members { both(member) == a(member) + b(member) }
+  claim members.sum(both) == members.sum(a) + members.sum(b)
+}
+
+proof fn what_is_held_is_unsplit(
+  own: [i128?],
+  got: [List<Transfer>],
+  settled: [Bool],
+  member: Int,
+) {
+  require 0 <= member < own.size, settled.get(member) != true
+  claim held(own, got, member) <= unsplit(own, got, settled)
+}
+
+// What's given to members that aren't settled yet is added to what's still to be split.
+proof fn gifts_are_unsplit(
+  own: [i128?],
+  before: [List<Transfer>],
+  after: [List<Transfer>],
+  settled: [Bool],
+  gave: [Transfer],
+) {
+  require every other in 0..own.size {
+    given = sum_with_member(gave, other, amount => magnitude(amount))
+    held(own, after, other) == held(own, before, other) + given
+      and if settled.get(other) == true { given == 0 }
+  }
+
+  spec members = range_list(0, own.size)
+  claim unsplit(own, after, settled)
+    == unsplit(own, before, settled)
+      + members.sum(other => sum_with_member(gave, other, amount => magnitude(amount)))
+  claim every other in 0..own.size {
+    held(own, after, other) == held(own, before, other)
+      or held(own, after, other) <= unsplit(own, after, settled)
+  } by {
+    if settled.get(other) != true { what_is_held_is_unsplit(own, after, settled, other) }
+  }
+
+  sums_add(
+    members,
+    other => if settled.get(other) == true { 0 } else { held(own, before, other) },
+    other => sum_with_member(gave, other, amount => magnitude(amount)),
+    other => if settled.get(other) == true { 0 } else { held(own, after, other) },
+  )
+}
+
 proof fn passing_up_adds_nothing(
   flow: Flow,
   member: Size,
@@ -115,9 +164,7 @@ proof fn passing_up_adds_nothing(
     other => if settled.get(other) == true { 0 } else { held(flow.own, flow.got, other) },
     other => if flow.settled.get(other) == true { 0 } else { held(flow.own, flow.got, other) },
   )
-  prove unsplit(flow.own, got, settled)
-    == unsplit(flow.own, flow.got, settled)
-      + members.sum(other => sum_with_member(gave, other, amount => magnitude(amount)))
+  gifts_are_unsplit(flow.own, flow.got, got, settled, gave)
 }
 
 // What a member's rows at `level` add up to.
@@ -233,5 +280,22 @@ pub proof fn every_level_shows_everything(flow: Flow, level: Size) {
     all_shares_come_from_below(flow, member, level)
   }
 
+  // Adding up both sides over all the members leaves two sums that cancel.
+  sums_add(
+    members,
+    member => flow.shown_at(level, member),
+    member => flow.given_below(level, member),
+    member => flow.own_at(member) + flow.taken_from_below(level, member),
+  )
+  sums_add(
+    members,
+    member => flow.own_at(member),
+    member => flow.taken_from_below(level, member),
+    member => flow.own_at(member) + flow.taken_from_below(level, member),
+  )
   what_is_given_is_taken(flow, level)
+}
+
+spec fn Flow.own_at(self, member: Int) -> Int {
+  if 0 <= member < @own.size { @own[member] else 0 } else { 0 }
 }
