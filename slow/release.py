@@ -17,6 +17,69 @@ from pathlib import Path
 
 PACKAGE = Path(__file__).resolve().parent.parent
 
+# A caller that allows only explicit panics. Its `show` is given README.md's split example.
+CAREFUL = """must only panic explicitly
+
+import local/ragged { Dimension, Member }
+
+fn show(dimension: Dimension, amounts: [Int], record: Size, level: Size) {
+  if amounts.size != dimension.record_count() { return }
+%s}
+
+fn main() {
+  members = [
+    Member { key: "Media", level: "Department" },
+    Member { key: "Kids", level: "Department" },
+    Member { key: "Books", level: "Category", parents: ["Media"] },
+    Member { key: "Toys", level: "Category", parents: ["Kids"] },
+    Member { key: "Popup", level: "Product", parents: ["Books", "Toys"] },
+    Member { key: "Card", level: "Product", parents: ["Media"] },
+  ]
+
+  levels: List<Text> = ["Department", "Category", "Product"]
+  show(ragged.even_out(levels, members, ["Popup", "Card", "Kids"]), [13, 25, 15], 1, 0)
+}
+"""
+
+ROWS = """  report = dimension.split(amounts)
+  for at in 0..dimension.levels().size {
+    Console.print("{report.rows(at).size} {report.rows(at, unit: 100).size}")
+  }
+"""
+
+UNCHECKED_LEVEL = """  Console.print("{dimension.split(amounts).rows(level).size}")
+"""
+
+MEMBERS = """  if record >= dimension.record_count() or level >= dimension.levels().size { return }
+  for id in dimension.path(record) {
+    EXPLAIN
+  }
+  if level == 0 {
+    id = dimension.member_of(record, level)
+    EXPLAIN
+  }
+  for id in dimension.members_at(level) {
+    EXPLAIN
+  }
+  for id, _ in dimension.totals(level, amounts) {
+    EXPLAIN
+  }
+  if dimension.find("Books") is some(id) {
+    EXPLAIN
+  }
+  if dimension.find("Popup") is some(child) and dimension.parent(child) is some(id) {
+    EXPLAIN
+  }
+""".replace("EXPLAIN", 'Console.print("{dimension.label(id)} {dimension.ancestors(id)} {dimension.stands_for(id)}")')
+
+MEDIA = 'Media [] ["Media"]\n'
+DEPARTMENTS = MEDIA + 'Kids [] ["Kids"]\nMedia + Kids [] ["Media", "Kids"]\n'
+EXPLAINED = (
+    MEDIA + '(no Category: Card) ["Media"] []\nCard ["Media"] ["Card"]\n'
+    + MEDIA + DEPARTMENTS + DEPARTMENTS
+    + 'Books ["Media"] ["Books"]\nBooks + Toys ["Media", "Kids"] ["Books", "Toys"]\n'
+)
+
 
 def readme_callers():
     """Returns the source of each example in README.md that has its output below it, and that output."""
@@ -40,14 +103,14 @@ def every_call():
     return source.replace("import ragged", "import local/ragged"), run(PACKAGE, "stet", "run", path)
 
 
-def run(folder, *command):
+def run(folder, *command, should_fail=False):
     """Runs a command with an empty cache, as on a machine that has never seen the package."""
     with tempfile.TemporaryDirectory() as cache:
         env = {**os.environ, "STET_CACHE": cache}
         done = subprocess.run(command, cwd=folder, env=env, capture_output=True, text=True)
-    if done.returncode != 0:
-        sys.exit(f"{folder.name}: {command} failed\n{done.stdout}{done.stderr}")
-    return done.stdout
+    if (done.returncode != 0) != should_fail:
+        sys.exit(f"{folder.name}: {command} exited with {done.returncode}\n{done.stdout}{done.stderr}")
+    return done.stdout + done.stderr if should_fail else done.stdout
 
 
 def release(app, expected, *flags):
@@ -60,27 +123,43 @@ def release(app, expected, *flags):
     print(app.name, *flags, "was released", flush=True)
 
 
-def check(blank, name, source, expected):
-    app = shutil.copytree(blank, blank.with_name(name))
-    (app / "src/main.stet").write_text(source)
+def is_released_everywhere(app, expected):
     release(app, expected)
-
     run(app, "git", "init")
     run(app, "git", "add", ".")
     run(app, "git", "-c", "user.name=Test", "-c", "user.email=test", "commit", "-m", "Release")
-    run(app.parent, "git", "clone", name, f"{name}-clone")
-    release(app.with_name(f"{name}-clone"), expected)
+    run(app.parent, "git", "clone", app.name, f"{app.name}-clone")
+    release(app.with_name(f"{app.name}-clone"), expected)
     release(app, expected, "--fresh")
 
 
+def is_refused(app, reason):
+    said = run(app, "stet", "release", should_fail=True)
+    if reason not in said or "rejects 1 unproved guard" not in said:
+        sys.exit(f"{app.name} was refused for another reason:\n{said}")
+    print(app.name, "was refused", flush=True)
+
+
 def main():
-    callers = {**readme_callers(), "every-call": every_call()}
+    callers = {name: (is_released_everywhere, *caller) for name, caller in readme_callers().items()}
+    callers["every-call"] = (release, *every_call())
+    callers["rows"] = (release, CAREFUL % ROWS, "2 2\n4 4\n3 3\n")
+    callers["members"] = (release, CAREFUL % MEMBERS, EXPLAINED)
+    callers["unchecked-level"] = (is_refused, CAREFUL % UNCHECKED_LEVEL, "SplitReport.rows")
+
     with tempfile.TemporaryDirectory() as folder:
         blank = Path(folder) / "blank"
         run(blank.parent, "stet", "new", blank.name, "tool", "empty")
         run(blank, "stet", "add", PACKAGE, "local/ragged")
-        with ThreadPoolExecutor(2) as pool:
-            list(pool.map(lambda name: check(blank, name, *callers[name]), sys.argv[1:] or callers))
+
+        def try_caller(name):
+            check, source, expected = callers[name]
+            app = shutil.copytree(blank, blank.with_name(name))
+            (app / "src/main.stet").write_text(source)
+            check(app, expected)
+
+        with ThreadPoolExecutor(3) as pool:
+            list(pool.map(try_caller, sys.argv[1:] or callers))
 
 
 main()
