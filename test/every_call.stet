@@ -1,9 +1,14 @@
 // Makes every call that the package has, as a program that has added it would. slow/release.py
-// releases this, so that it covers each claim that any caller's release could need.
+// releases this, so that it covers each claim that any caller's release could need. It checks only
+// what README.md says to, so each call has to accept whatever member or level another call gave it.
+
+must only panic explicitly
 
 import ragged { Dimension, Id, Member, SplitReport, Weight }
 
 fn explain(dimension: Dimension, id: Id) {
+  require id.index < dimension.member_count()
+
   Console.print("{dimension.label(id)} is at level {dimension.level(id)}")
   Console.print("  stands for {dimension.stands_for(id)}, under {dimension.ancestors(id)}")
   if dimension.origin(id) is :combined(keys) { Console.print("  combines {keys}") }
