@@ -66,7 +66,10 @@ It returns a `Dimension`, in which levels and records are numbered from 0, and m
 
 An original member's `id.index` is its position in `members`. **Use an Id only with the Dimension that
 it came from,** since another will take it for whichever member has that index. A level, record or Id
-that's out of range panics, as does the wrong number of amounts.
+that's out of range panics, as does the wrong number of amounts. A caller that says
+`must only panic explicitly` has to check its levels, records and units, and the number of its amounts,
+but not an Id that the Dimension gave it. A function that's passed an Id can say
+`require id.index < dimension.member_count()`, as [test/every_call.stet](test/every_call.stet) does.
 
 To match members between runs on the same hierarchy, use their level and `origin`, **with the origin's
 keys sorted.** Keys and labels follow the order of `members`, so one run can have
@@ -123,6 +126,7 @@ is, so you can call it again with others. It returns a `SplitReport`, whose amou
 | Call | What it returns |
 |-|-|
 | `rows(level)` | The level's rows, each with a `kind`, an original member's `key`, a `label` and an `amount` |
+| `levels()` | The names of the Dimension's levels |
 | `grand_total()` | The sum of all the records' amounts, which every level's rows add up to |
 | `rows(level, unit)`, `grand_total(unit)` | The same, [in a unit](#in-dollars-or-thousands) |
 | `total(key)` | The member's own records' amounts plus its children's shares |

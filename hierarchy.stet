@@ -94,6 +94,10 @@ pub fn Hierarchy.new(levels: [Text], members: [Member]) -> Hierarchy fails Probl
 // Returns the position of the member that has this key.
 pub fn Hierarchy.find(self, key: Str) -> Size? { @positions.get(key) }
 
+// The same, for a `proved require`. If one of those calls ordinary code, even by way of a spec
+// function, callers can't use the claims that rest on it to prove their guards (slow/release.py).
+pub spec fn Hierarchy.position(self, key: Str) -> Size? { @positions.get(key) }
+
 data Repeated { name: Text }
 
 fn positions_of(names: [Text]) -> Map<Text, Size> fails Repeated {

@@ -15,7 +15,7 @@ pub type Kind = original | combined | gap | filler
 // The node stands for the part of the member `source`'s lineage that's at `level` or above it.
 pub data Node { kind: Kind, level: Size, parent: Size?, source: Size }
 
-pub fn Node.is_placeholder(self) -> Bool { @kind is :gap | :filler }
+pub spec fn Node.is_placeholder(self) -> Bool { @kind is :gap | :filler }
 
 // Two members have the same lineage at `level` and above it.
 pub spec fn agree(hierarchy: Hierarchy, a: Size, b: Size, level: Int) -> Bool {

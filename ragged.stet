@@ -180,6 +180,7 @@ pub fn Dimension.split(self, amounts: [Int], weights: [Weight] = []) -> SplitRep
   claim never panics
   claim succeeds == are_valid(@tree.ancestry.hierarchy, weights)
   claim if succeeds { @is_split_into(result, amounts, weights) }
+  claim if succeeds { result.levels() == @levels() }
   claim if succeeds { result.grand_total() == amounts.sum() }
 
   // A refusal names something that's really wrong.
@@ -240,7 +241,7 @@ pub fn Dimension.is_placeholder(self, id: Id) -> Bool {
   require id.index < @member_count()
   claim never panics
 
-  @tree.nodes[id.index].is_placeholder()
+  @tree.nodes[id.index].kind is :gap | :filler
 }
 
 pub fn Dimension.origin(self, id: Id) -> Origin {

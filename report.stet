@@ -35,13 +35,16 @@ internal fn report_on(take flow: Flow) -> SplitReport {
   SplitReport { flow }
 }
 
+// Returns the levels' names, which are those of the Dimension that was split.
+pub fn SplitReport.levels(self) -> [Text] { @flow.hierarchy.levels }
+
 // Returns rows that add up to the grand total. The level's own members come first, and then the
 // other rows. Both follow the order that the members were given in.
 //
 // Each amount is the nearest whole number of `unit`s, with a half going away from 0. If those don't
 // add up to `grand_total(unit)`, the rows that were closest to rounding the other way do so.
 pub fn SplitReport.rows(self, level: Size, unit: Int = 1) -> List<Row> {
-  require level < @flow.hierarchy.levels.size, unit >= 1
+  require level < @levels().size, unit >= 1
   claim never panics
   claim result.sum(row => row.amount) == rounded(@recorded(), unit)
   spec exact = @exact_rows(level)

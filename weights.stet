@@ -178,8 +178,8 @@ fn sort_by_key(hierarchy: Hierarchy, members: [Size]) -> List<Size> {
 
 // These keys are those of a member and a parent whose link counts.
 pub spec fn is_link(hierarchy: Hierarchy, member: Str, parent: Str) -> Bool {
-  hierarchy.find(member) is some(lower)
-    and hierarchy.find(parent) is some(upper)
+  hierarchy.position(member) is some(lower)
+    and hierarchy.position(parent) is some(upper)
     and link_counts(hierarchy, lower, upper)
 }
 
@@ -237,14 +237,14 @@ internal spec fn WeightProblem.is_true_of(self, hierarchy: Hierarchy, weights: [
 // `index` has just these weights.
 spec fn is_index(hierarchy: Hierarchy, weights: [Weight], index: Map<(Size, Size), Ratio>) -> Bool {
   (every given in weights {
-    hierarchy.find(given.member) is some(member)
-      and hierarchy.find(given.parent) is some(parent)
+    hierarchy.position(given.member) is some(member)
+      and hierarchy.position(given.parent) is some(parent)
       and index.get((member, parent)) is some(ratio)
       and ratio == given.weight
   })
     and every link, _ in index {
       any given in weights {
-        hierarchy.find(given.member) == link.0 and hierarchy.find(given.parent) == link.1
+        hierarchy.position(given.member) == link.0 and hierarchy.position(given.parent) == link.1
       }
     }
 }

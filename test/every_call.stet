@@ -22,6 +22,13 @@ fn explain_shares(report: SplitReport, key: Str) {
   for share in report.gave(key) else [] { Console.print("  gave {share.amount} to {share.key}") }
 }
 
+fn print_rows(report: SplitReport, level: Size) {
+  require level < report.levels().size
+
+  for row in report.rows(level) { Console.print("{row.label} = {row.amount}") }
+  for row in report.rows(level, 100) { Console.print("{row.label} = {row.amount} hundred") }
+}
+
 fn print_all(dimension: Dimension, key: Str, amounts: [Int], weights: [Weight]) {
   if amounts.size != dimension.record_count() { return }
   Console.print("{dimension.member_count()} members")
@@ -34,8 +41,7 @@ fn print_all(dimension: Dimension, key: Str, amounts: [Int], weights: [Weight]) 
   Console.print("{report.grand_total()} in all, or {report.grand_total(100)}")
   explain_shares(report, key)
   for level in 0..dimension.levels().size {
-    for row in report.rows(level) { Console.print("{row.label} = {row.amount}") }
-    for row in report.rows(level, 100) { Console.print("{row.label} = {row.amount} hundred") }
+    print_rows(report, level)
     for id in dimension.members_at(level) { explain(dimension, id) }
     for id, _ in dimension.totals(level, amounts) { explain(dimension, id) }
     for record in 0..dimension.record_count() {
