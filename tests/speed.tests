@@ -68,3 +68,15 @@ test "evening out doesn't follow every link again for each combined member" {
   expect dimension.members_at(3).count(id => dimension.origin(id) is :combined(_)) == 3160
   expect dimension.origin(dimension.member_of(0, 3)) == :combined(["b3", "b7"])
 }
+
+test "a brand is quick to explain, though its product is also directly in many stores" {
+  stores = List.filled_by(100_000, n => "s{n}")
+  var members = stores.map(key => Member { key, level: "Store" })
+  members.push(Member { key: "Acme", level: "Brand" })
+  members.push(Member { key: "Anvil", level: "Product", parents: ["Acme"] + stores })
+
+  dimension = even_out(["Store", "Brand", "Product"], members, List.filled(200_000, "Anvil"))
+  for record in 0..dimension.record_count() {
+    expect dimension.stands_for(dimension.member_of(record, 1)) == ["Acme"]
+  }
+}
