@@ -1,6 +1,7 @@
 // Checks that a report's calls are quick. A slow one fails here by running out of time.
 
-import ragged { Dimension, Member, even_out }
+import ragged { Dimension, Id, Member, even_out }
+import tasks
 
 test "every sale can be labeled, though its brand is in many stores" {
   stores = List.filled_by(20_000, n => "s{n}")
@@ -78,5 +79,56 @@ test "a brand is quick to explain, though its product is also directly in many s
   dimension = even_out(["Store", "Brand", "Product"], members, List.filled(200_000, "Anvil"))
   for record in 0..dimension.record_count() {
     expect dimension.stands_for(dimension.member_of(record, 1)) == ["Acme"]
+  }
+}
+
+// There's one member at each level, apart from a crowd at one. Each is linked to all of the members
+// at the higher levels that `links` has a bit for, and has a record.
+fn crowded_at(crowded: Size, links: Int) -> Dimension {
+  levels: List<Text> = ["A", "B", "C"]
+  var members = List<Member>(), bits = links
+  var keys: List<List<Text>> = [["a"], ["b"], ["c"]]
+  keys[crowded] = List.filled_by(10_000, n => "crowd {n}")
+  for at, level in levels {
+    var parents = List<Text>()
+    for above in keys[..at] {
+      if bits % 2 == 1 { parents.extend(above) }
+      bits /= 2
+    }
+
+    members.extend(keys[at].map(key => Member { key, level, parents: copy parents }))
+  }
+
+  even_out(levels, members, keys.map(own => own[0]))
+}
+
+type Question = label | origin | stands_for | ancestors
+
+// Returns roughly how many keys the answer has.
+fn ask(dimension: Dimension, question: Question, id: Id) -> Int {
+  match question {
+    :label => dimension.label(id).size / 10
+    :origin => match dimension.origin(id) {
+      :combined(keys) | :gap_above(keys) => keys.size
+      else => 1
+    }
+    :stands_for => dimension.stands_for(id).size
+    :ancestors => dimension.ancestors(id).size
+  }
+}
+
+test "every short answer is quick, wherever a crowd is and however the levels are linked" {
+  dimension = crowded_at(each(0..2), each(0..1 << 3))
+  for question in Question.all {
+    for record in 0..dimension.record_count() {
+      for id in dimension.path(record) {
+        size = ask(dimension, question, id)
+        if size > 10 { continue }
+
+        // A test counts its time in steps, so this limit is the same on any machine.
+        limits = tasks.Limits { cpu: :total(20us) }
+        expect tasks.isolated(limits: limits, () => ask(dimension, question, id)) == size
+      }
+    }
   }
 }
