@@ -271,8 +271,7 @@ pub fn Dimension.stands_for(self, id: Id) -> List<Text> {
 
   claim @are_in_order(result)
 
-  if @is_placeholder(id) { return [] }
-  @keys(@tree.parts(id.index).filter(part => @entry(part).level == @level(id)))
+  @keys(@tree.stands_for(id.index))
 }
 
 // Returns the keys of the original members at higher levels that this one is under, directly or
@@ -298,9 +297,7 @@ pub fn Dimension.ancestors(self, id: Id) -> List<Text> {
     }
   }
 
-  parent = @tree.nodes[id.index].parent else return []
-  node = @tree.nodes[parent]
-  @keys(@tree.ancestry.down_to(node.source, node.level))
+  @keys(@tree.ancestors(id.index))
 }
 
 // Returns a name for people to read. Two members can have the same label, so group them by Id.

@@ -2,7 +2,7 @@
 
 part proofs/tree
 
-import ./ancestry { Ancestry, is_ascending }
+import ./ancestry { Ancestry, belongs_to, is_ascending }
 import ./draft { Draft }
 import ./hierarchy { Hierarchy }
 import ./node {
@@ -18,6 +18,8 @@ pub type Tree {
   pub readonly leaves: List<Size>,
   // Each combined node's parts, which are too slow to work out whenever they're asked for.
   combinations: Map<Size, List<Size>>,
+  // Where some of those parts are at higher levels, the ones that are at the node's own.
+  narrowed: Map<Size, List<Size>>,
 }
   claim are_sound(@ancestry.hierarchy, @nodes)
   claim are_distinct(@ancestry.hierarchy, @nodes)
@@ -40,11 +42,25 @@ pub type Tree {
       and @nodes[leaf].kind is :original | :filler
   }
   claim are_listed(@ancestry.hierarchy, @nodes, @combinations)
+  claim every id, node in @nodes {
+    if node.kind is :combined {
+      are_at_level(@ancestry.hierarchy, node, @narrowed.get(id) else @combinations[id])
+    }
+  }
 
 // The list has just the parts of this node, in the order of the input.
 spec fn are_parts_of(hierarchy: Hierarchy, node: Node, parts: [Size]) -> Bool {
   is_ascending(parts) and every part: Size {
     parts.has(part) == is_part(hierarchy, node.source, node.level, part)
+  }
+}
+
+// The list has just the original members that this node stands for at its own level, in that order.
+spec fn are_at_level(hierarchy: Hierarchy, node: Node, members: [Size]) -> Bool {
+  node.source < hierarchy.members.size and is_ascending(members) and every other: Size {
+    members.has(other)
+      == (belongs_to(hierarchy, node.source, other)
+        and hierarchy.members[other].level == node.level)
   }
 }
 
@@ -113,7 +129,9 @@ pub fn Tree.new(take ancestry: Ancestry, records: [Size]) -> Tree {
 
   (kept, nodes) = draft.finish()
   combinations = list_combinations(kept, nodes)
-  Tree { ancestry: kept, nodes, leaves: records.map(member => leaf_of[member]), combinations }
+  narrowed = narrow(kept.hierarchy, nodes, combinations)
+  leaves = records.map(member => leaf_of[member])
+  Tree { ancestry: kept, nodes, leaves, combinations, narrowed }
 }
 
 fn list_combinations(ancestry: Ancestry, nodes: [Node]) -> Map<Size, List<Size>> {
@@ -128,6 +146,31 @@ fn list_combinations(ancestry: Ancestry, nodes: [Node]) -> Map<Size, List<Size>>
   }
 
   combinations
+}
+
+// For each combined node that has parts at higher levels, returns those at its own.
+fn narrow(
+  hierarchy: Hierarchy,
+  nodes: [Node],
+  combinations: Map<Size, List<Size>>,
+) -> Map<Size, List<Size>> {
+  proved require are_sound(hierarchy, nodes) and are_listed(hierarchy, nodes, combinations)
+  claim every id, node in nodes {
+    if node.kind is :combined {
+      are_at_level(hierarchy, node, result.get(id) else combinations[id])
+    }
+  }
+
+  var narrowed = Map<Size, List<Size>>()
+  for id, node in nodes {
+    if node.kind is not :combined { continue }
+    parts = combinations[id]
+    if parts.any(part => hierarchy.members[part].level < node.level) {
+      narrowed[id] = parts.filter(part => hierarchy.members[part].level == node.level)
+    }
+  }
+
+  narrowed
 }
 
 // The node at `level` on the way from the top to `last`.
@@ -216,6 +259,51 @@ pub fn Tree.parts(self, id: Size) -> List<Size> {
   }
 
   if @nodes[below].kind is :combined { @combinations[below] } else { [source] }
+}
+
+// Returns the original members that a node stands for at its own level.
+pub fn Tree.stands_for(self, id: Size) -> List<Size> {
+  proved require id < @nodes.size
+  claim are_at_level(@ancestry.hierarchy, @nodes[id], result)
+  claim if @nodes[id].kind is :original { result == [id] }
+
+  match @nodes[id].kind {
+    :original => [id]
+    :combined => @narrowed.get(id) else @combinations[id]
+    :gap | :filler => []
+  }
+}
+
+// Returns the original members at higher levels that a node is under.
+pub fn Tree.ancestors(self, id: Size) -> List<Size> {
+  proved require id < @nodes.size
+  spec hierarchy = @ancestry.hierarchy
+  spec node = @nodes[id]
+  claim is_ascending(result)
+  claim every other: Size {
+    result.has(other)
+      == (belongs_to(hierarchy, node.source, other) and hierarchy.members[other].level < node.level)
+  }
+
+  var found = List<Size>(), below = id
+  while @nodes[below].parent is some(parent) {
+    invariant below < @nodes.size and @nodes[below].level <= node.level
+    invariant agree(hierarchy, @nodes[below].source, node.source, @nodes[below].level)
+    invariant every other: Size {
+      found.has(other)
+        == (belongs_to(hierarchy, node.source, other)
+          and @nodes[below].level <= hierarchy.members[other].level < node.level)
+    }
+
+    decreases @nodes[below].level
+
+    found.append(@stands_for(parent))
+    below = parent
+  }
+
+  found.sort()
+  found.dedup()
+  found
 }
 
 // Says for each node whether a path ends there, because it has no children or it has a record. This

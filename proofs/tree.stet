@@ -2,7 +2,7 @@
 
 part of tree
 
-import ../ancestry { belonging_is_transitive, belongs_to, is_in_lineage }
+import ../ancestry { belonging_is_transitive, is_in_lineage }
 import ../node { first_child, parts_give_the_lineage, should_meet }
 
 // With just one part, it would stand for the same thing as that original member does.
