@@ -1,6 +1,7 @@
 // Checks that a report's calls are quick. A slow one fails here by running out of time.
 
 import ragged { Dimension, Id, Member, even_out }
+import sim
 import tasks
 
 test "every sale can be labeled, though its brand is in many stores" {
@@ -131,4 +132,24 @@ test "every short answer is quick, wherever a crowd is and however the levels ar
       }
     }
   }
+}
+
+// Every range is in every store, and every product is in every range.
+fn in_every_range(store_count: Size, range_count: Size, product_count: Size) -> List<Member> {
+  stores = List.filled_by(store_count, n => "s{n}")
+  ranges = List.filled_by(range_count, n => "r{n}")
+  stores.map(key => Member { key, level: "Store" })
+    + ranges.map(key => Member { key, level: "Range", parents: stores })
+    + List.filled_by(product_count, n => Member { key: "p{n}", level: "Product", parents: ranges })
+}
+
+fn bytes_to_even_out(levels: [Text], members: [Member]) -> Int {
+  sim.bytes_allocated(() => { _ = even_out(levels, members, []) })
+}
+
+test "products with 200 ancestors take about as much memory in 20 ranges as in one" {
+  levels: List<Text> = ["Store", "Range", "Product"]
+  in_one = bytes_to_even_out(levels, in_every_range(199, 1, 1000))
+  in_twenty = bytes_to_even_out(levels, in_every_range(180, 20, 1000))
+  expect in_twenty < 3 * in_one
 }
