@@ -1,6 +1,7 @@
 // Checks that a report's calls are quick. A slow one fails here by running out of time.
 
 import ragged { Dimension, Id, Member, even_out }
+import random
 import sim
 import tasks
 
@@ -152,4 +153,44 @@ test "products with 200 ancestors take about as much memory in 20 ranges as in o
   in_one = bytes_to_even_out(levels, in_every_range(199, 1, 1000))
   in_twenty = bytes_to_even_out(levels, in_every_range(180, 20, 1000))
   expect in_twenty < 3 * in_one
+}
+
+// Returns the levels and members of a hierarchy in which each member has most of the level above as
+// parents, and a few from further up. Any level may be narrow, wide or empty.
+fn tangled(edit rng: random.Rng) -> (List<Text>, List<Member>) {
+  levels = List.filled_by(3 + rng.below(3), level => "L{level}")
+  var members = List<Member>()
+  for at, level in levels {
+    above = copy members
+    for _ in 0..rng.below(50) {
+      parents = above.filter(other => {
+        if other.level == levels[at - 1] { rng.below(10) > 0 } else { rng.below(100) == 0 }
+      })
+
+      members.push(Member {
+        key: "m{members.size}",
+        level,
+        parents: parents.map(other => other.key),
+      })
+    }
+  }
+
+  (levels, members)
+}
+
+fn ancestor_counts(levels: [Text], members: [Member]) -> Map<Text, Int> {
+  dimension = even_out(levels, members, [])
+  Map.of(members, member => {
+    id = dimension.find(member.key) else panic("{member.key} is missing")
+    (copy member.key, dimension.ancestors(id).size)
+  })
+}
+
+test "memory goes by members, links and ancestors, and not by routes" (seed: u64) {
+  var rng = random.new(seed)
+  (levels, members) = tangled(edit rng)
+  links = members.sum(member => member.parents.size)
+  ancestors = ancestor_counts(levels, members).values().sum()
+  expect bytes_to_even_out(levels, members)
+    <= 2000 + 2000 * members.size + 100 * links + 200 * ancestors
 }
