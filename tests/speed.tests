@@ -194,3 +194,23 @@ test "memory goes by members, links and ancestors, and not by routes" (seed: u64
   expect bytes_to_even_out(levels, members)
     <= 2000 + 2000 * members.size + 100 * links + 200 * ancestors
 }
+
+test "pairs of brands are quick to even out, though each store is in 300 regions" {
+  regions = List.filled_by(300, n => "r{n}")
+  var members = regions.map(key => Member { key, level: "Region" })
+  for a in 0..40 {
+    stores = List.filled_by(10, n => "s{a}.{n}")
+    members.extend(stores.map(key => Member { key, level: "Store", parents: regions }))
+    members.push(Member { key: "b{a}", level: "Brand", parents: stores })
+    for b in 0..a {
+      members.push(Member { key: "p{a}.{b}", level: "Product", parents: ["b{a}", "b{b}"] })
+    }
+  }
+
+  count = tasks.isolated(limits: tasks.Limits { cpu: :total(120ms) }, () => {
+    even_out(["Region", "Store", "Brand", "Product"], members, []).members_at(1).size
+  })
+
+  // There are 400 stores, a filler for each region, and a combined member for each brand and pair.
+  expect count == 400 + 300 + 40 + 780
+}
