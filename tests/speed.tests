@@ -214,3 +214,24 @@ test "pairs of brands are quick to even out, though each store is in 300 regions
   // There are 400 stores, a filler for each region, and a combined member for each brand and pair.
   expect count == 400 + 300 + 40 + 780
 }
+
+test "time goes by the ancestors of each member's parents, and not by their links" (seed: u64) {
+  var rng = random.new(seed)
+  (levels, upper) = tangled(edit rng)
+
+  // Each product has two parents, so it has little to read but the links further up.
+  products = List.filled_by(if upper.is_empty() { 0 } else { 500 }, n => Member {
+    key: "p{n}",
+    level: "Product",
+    parents: List.filled_by(2, _ => upper[rng.below(upper.size)].key),
+  })
+
+  members = upper + products
+  counts = ancestor_counts(levels + ["Product"], members)
+  work = members.sum(member => 50 + member.parents.sum(parent => 20 + counts[parent]))
+  limits = tasks.Limits { cpu: :total(10us + 1us * work / 12) }
+  expect tasks.isolated(
+    limits: limits,
+    () => even_out(levels + ["Product"], members, []).member_count(),
+  ) >= members.size
+}
