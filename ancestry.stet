@@ -34,6 +34,18 @@ pub spec fn is_most_specific(hierarchy: Hierarchy, member: Size, level: Int, par
   }
 }
 
+// The list has just those parts, in ascending order, so two lists with the same members are equal.
+pub spec fn are_most_specific(
+  hierarchy: Hierarchy,
+  member: Size,
+  level: Int,
+  parts: [Size],
+) -> Bool {
+  is_ascending(parts) and every part: Size {
+    parts.has(part) == is_most_specific(hierarchy, member, level, part)
+  }
+}
+
 // The member lists this parent, and doesn't also reach it by way of another.
 pub spec fn link_counts(hierarchy: Hierarchy, member: Size, parent: Size) -> Bool {
   member < hierarchy.members.size
@@ -52,14 +64,52 @@ pub spec fn are_direct(hierarchy: Hierarchy, direct: [List<Size>]) -> Bool {
   }
 }
 
-pub type Ancestry { pub readonly hierarchy: Hierarchy, lineages: List<List<Size>> }
-  claim @lineages.size == @hierarchy.members.size
-  claim every member, lineage in @lineages { is_lineage(@hierarchy, member, lineage) }
+// One of a member's ancestors, and the highest level at which its lineage has something under that.
+pub data Ancestor { member: Size, implied_from: Size }
 
-spec fn is_lineage(hierarchy: Hierarchy, member: Int, lineage: [Size]) -> Bool {
-  0 <= member < hierarchy.members.size
-    and is_ascending(lineage)
-    and every other: Size { lineage.has(other) == belongs_to(hierarchy, member, other) }
+// The part of a member's lineage that's at `level` or above it has something that's under `other`.
+spec fn is_implied(hierarchy: Hierarchy, member: Size, level: Int, other: Size) -> Bool {
+  any lower: Size {
+    is_in_lineage(hierarchy, member, level, lower)
+      and lower != other
+      and belongs_to(hierarchy, lower, other)
+  }
+}
+
+// The list says that `other` is implied at `level`.
+spec fn implies(ancestors: [Ancestor], level: Int, other: Size) -> Bool {
+  any ancestor in ancestors { ancestor.member == other and ancestor.implied_from <= level }
+}
+
+// The list has each of the member's ancestors once, in ascending order.
+pub spec fn are_ancestors(hierarchy: Hierarchy, member: Size, ancestors: [Ancestor]) -> Bool {
+  member < hierarchy.members.size
+    and (every j, ancestor in ancestors {
+      ancestor.member < hierarchy.members.size
+        and every i in 0..j { ancestors[i].member < ancestor.member }
+    })
+    and every other: Size {
+      every level: Int {
+        implies(ancestors, level, other) == is_implied(hierarchy, member, level, other)
+      }
+    }
+}
+
+// Only a parent's ancestors are kept. Most members have no children to inherit them.
+pub type Ancestry { pub readonly hierarchy: Hierarchy, kept: List<List<Ancestor>> }
+  claim @kept.size == @hierarchy.members.size
+  claim every member in @hierarchy.members {
+    every parent in member.parents { are_ancestors(@hierarchy, parent, @kept[parent]) }
+  }
+
+// Room for merging lists of ancestors, with a place for each member. It's blank between merges.
+pub type Scratch { pub readonly implied_from: List<Size?> }
+  claim every level in @implied_from { level is none }
+
+pub fn Scratch.new(hierarchy: Hierarchy) -> Scratch {
+  claim result.implied_from.size == hierarchy.members.size
+
+  Scratch { implied_from: List.filled(hierarchy.members.size, none) }
 }
 
 pub spec fn is_ascending(members: [Size]) -> Bool {
@@ -68,113 +118,201 @@ pub spec fn is_ascending(members: [Size]) -> Bool {
   }
 }
 
+// Returns the members in ascending order, each once.
+pub fn in_order(members: [Size]) -> List<Size> {
+  claim is_ascending(result) and every member: Size { result.has(member) == members.has(member) }
+  claim if members is [only] { result == [only] }
+
+  var ordered = members.sorted()
+  ordered.dedup()
+  ordered
+}
+
 pub fn Ancestry.new(take hierarchy: Hierarchy) -> Ancestry {
   claim identical(result.hierarchy, old hierarchy)
 
-  var lineages = List.filled(hierarchy.members.size, List<Size>())
+  is_parent = mark_parents(hierarchy)
+  var kept = List.filled(hierarchy.members.size, List<Ancestor>()), scratch = Scratch(hierarchy)
 
   // Going down a level at a time means that a member's parents are always done before it.
   for level in 0..hierarchy.levels.size {
     for at, member in hierarchy.members {
+      invariant kept.size == hierarchy.members.size == scratch.implied_from.size
       invariant every done, entry in hierarchy.members {
-        if entry.level < level or (entry.level == level and done < at) {
-          is_lineage(hierarchy, done, lineages[done])
+        if is_parent[done] and (entry.level < level or (entry.level == level and done < at)) {
+          are_ancestors(hierarchy, done, kept[done])
         }
       }
 
-      if member.level == level { lineages[at] = merge_lineages(at, member.parents, lineages) }
+      if member.level == level and is_parent[at] { kept[at] = scratch.inherit(hierarchy, at, kept) }
     }
   }
 
-  Ancestry { hierarchy, lineages }
+  Ancestry { hierarchy, kept }
 }
 
-fn merge_lineages(member: Size, parents: [Size], lineages: [List<Size>]) -> List<Size> {
-  proved require every parent in parents { parent < lineages.size }
-  claim is_ascending(result)
-  claim every other: Size {
-    result.has(other) == (other == member or any parent in parents { lineages[parent].has(other) })
+// Says for each member whether it has a child.
+fn mark_parents(hierarchy: Hierarchy) -> List<Bool> {
+  claim result.size == hierarchy.members.size
+  claim every member in hierarchy.members {
+    every parent in member.parents { result[parent] }
   }
 
-  var merged: List<Size> = [member]
-  for at, parent in parents {
+  var is_parent = List.filled(hierarchy.members.size, false)
+  for member in hierarchy.members {
+    for parent in member.parents { is_parent[parent] = true }
+  }
+
+  is_parent
+}
+
+// Returns a member's ancestors, in ascending order.
+pub fn Ancestry.ancestors(self, member: Size, edit scratch: Scratch) -> List<Ancestor> {
+  proved require member < @hierarchy.members.size == scratch.implied_from.size
+  claim are_ancestors(@hierarchy, member, result)
+  claim scratch.implied_from.size == old scratch.implied_from.size
+
+  scratch.inherit(@hierarchy, member, @kept)
+}
+
+// Works out a member's ancestors from those of its parents. Meeting one again takes no more room.
+fn Scratch.inherit(
+  edit self,
+  hierarchy: Hierarchy,
+  member: Size,
+  kept: [List<Ancestor>],
+) -> List<Ancestor> {
+  proved require member < kept.size and hierarchy.members.size == kept.size == @implied_from.size
+  proved require every parent in hierarchy.members[member].parents {
+    are_ancestors(hierarchy, parent, kept[parent])
+  }
+
+  claim are_ancestors(hierarchy, member, result)
+  claim @implied_from.size == old @implied_from.size
+
+  entry = hierarchy.members[member]
+  var found = List<Size>()
+  for at, parent in entry.parents {
+    invariant @implied_from.size == kept.size and are_noted(found, @implied_from)
     invariant every other: Size {
-      merged.has(other) == (other == member or any i in 0..at { lineages[parents[i]].has(other) })
-    }
-
-    merged.extend(lineages[parent])
-  }
-
-  merged.sort()
-  merged.dedup()
-  merged
-}
-
-// Returns the part of a member's lineage that's at `level` or above it. The list is in ascending
-// order, so two lists with the same members are equal.
-pub fn Ancestry.down_to(self, member: Size, level: Size) -> List<Size> {
-  proved require member < @hierarchy.members.size
-  claim is_ascending(result)
-  claim every other: Size {
-    result.has(other)
-      == (belongs_to(@hierarchy, member, other) and @hierarchy.members[other].level <= level)
-  }
-
-  @lineages[member].filter(other => @hierarchy.members[other].level <= level)
-}
-
-// Returns the part of a member's lineage that's at `level`.
-pub fn Ancestry.at_level(self, member: Size, level: Size) -> List<Size> {
-  proved require member < @hierarchy.members.size
-  claim is_ascending(result)
-  claim every other: Size {
-    result.has(other)
-      == (belongs_to(@hierarchy, member, other) and @hierarchy.members[other].level == level)
-  }
-
-  claim if level == @hierarchy.members[member].level { result == [member] }
-
-  @lineages[member].filter(other => @hierarchy.members[other].level == level)
-}
-
-// Returns the shortest list that implies all of `down_to(member, level)`, by leaving out each
-// member that's an ancestor of another.
-pub fn Ancestry.most_specific(self, member: Size, level: Size) -> List<Size> {
-  proved require member < @hierarchy.members.size
-  claim is_ascending(result)
-  claim every part: Size {
-    result.has(part) == is_most_specific(@hierarchy, member, level, part)
-  }
-
-  lineage = @down_to(member, level)
-
-  // Starting at the bottom means that only the members of the result have their ancestors read.
-  ranked = lineage.map(other => (-@hierarchy.members[other].level, other))
-  bottom_up = ranked.sorted().map(((_, other)) => other)
-  var implied = Set<Size>()
-  for at, other in bottom_up {
-    invariant every above: Size {
-      implied.has(above) == any i in 0..at {
-        bottom_up[i] != above and belongs_to(@hierarchy, bottom_up[i], above)
-      }
-    }
-
-    if implied.has(other) {
-      prove every i in 0..at {
-        if belongs_to(@hierarchy, bottom_up[i], other) {
-          every above: Size {
-            if belongs_to(@hierarchy, other, above) { belongs_to(@hierarchy, bottom_up[i], above) }
-          }
+      every level: Int {
+        is_noted(@implied_from, level, other) == any i in 0..at {
+          (entry.parents[i] == other and entry.level <= level)
+            or is_implied(hierarchy, entry.parents[i], level, other)
         }
-      } by {
-        belonging_is_transitive(@hierarchy, bottom_up[i], other)
       }
-    } else {
-      implied.extend(@lineages[other].filter(above => above != other))
+    }
+
+    note([Ancestor { member: parent, implied_from: entry.level }], edit found, edit @implied_from)
+    note(kept[parent], edit found, edit @implied_from)
+  }
+
+  prove every other: Size {
+    every level: Int {
+      is_noted(@implied_from, level, other) == is_implied(hierarchy, member, level, other)
+    }
+  } by {
+    implying_goes_by_parents(hierarchy, member, level, other)
+  }
+
+  collect(found, edit @implied_from)
+}
+
+// Keeps the highest level that each ancestor is implied from, and adds the new ones to `found`.
+fn note(ancestors: [Ancestor], edit found: List<Size>, edit noted: [Size?]) {
+  proved require are_noted(found, noted)
+    and every ancestor in ancestors { ancestor.member < noted.size }
+  claim are_noted(found, noted)
+  claim every other: Size {
+    every level: Int {
+      is_noted(noted, level, other)
+        == (is_noted(old noted, level, other) or implies(ancestors, level, other))
     }
   }
 
-  lineage.filter(other => not implied.has(other))
+  for at, ancestor in ancestors {
+    invariant are_noted(found, noted)
+    invariant every other: Size {
+      every level: Int {
+        is_noted(noted, level, other)
+          == (is_noted(old noted, level, other) or implies(ancestors[..at], level, other))
+      }
+    }
+
+    if noted[ancestor.member] is some(level) {
+      if ancestor.implied_from < level { noted[ancestor.member] = ancestor.implied_from }
+    } else {
+      found.push(ancestor.member)
+      noted[ancestor.member] = ancestor.implied_from
+    }
+  }
+}
+
+// Returns what was noted, in ascending order, and leaves it blank.
+fn collect(take found: List<Size>, edit noted: [Size?]) -> List<Ancestor> {
+  proved require are_noted(found, noted)
+  claim every level in noted { level is none }
+  claim every j, ancestor in result {
+    ancestor.member < noted.size and every i in 0..j { result[i].member < ancestor.member }
+  }
+
+  claim every other: Size {
+    every level: Int {
+      implies(result, level, other) == is_noted(old noted, level, other)
+    }
+  }
+
+  // The list is a few runs that are each in order, which this sort is quick to merge.
+  found.sort_with((a, b) => a < b)
+  prove is_ascending(found)
+  prove every other: Size {
+    found.has(other) == (other < noted.size and noted[other] is not none)
+  }
+
+  ancestors = found.map(member => Ancestor { member, implied_from: noted[member] else never })
+  for member in found { noted[member] = none }
+  ancestors
+}
+
+// `found` has each member that something is noted for, once.
+spec fn are_noted(found: [Size], noted: [Size?]) -> Bool {
+  found.all_distinct(member => member) and every other: Size {
+    found.has(other) == (other < noted.size and noted[other] is not none)
+  }
+}
+
+spec fn is_noted(noted: [Size?], level: Int, other: Size) -> Bool {
+  other < noted.size and noted[other] is some(from) and from <= level
+}
+
+// Returns the shortest list that implies all of a member's ancestors at `level` and above it.
+pub fn Ancestry.most_specific(
+  self,
+  member: ProofOnly<Size>,
+  ancestors: [Ancestor],
+  level: Size,
+) -> List<Size> {
+  proved require are_ancestors(@hierarchy, member, ancestors)
+    and level < @hierarchy.members[member].level
+  claim are_most_specific(@hierarchy, member, level, result)
+
+  proof ancestors_are_listed(@hierarchy, member, ancestors)
+  var parts = List<Size>()
+  for at, ancestor in ancestors {
+    invariant is_ascending(parts)
+    invariant every part: Size {
+      parts.has(part)
+        == (is_most_specific(@hierarchy, member, level, part)
+          and any i in 0..at { ancestors[i].member == part })
+    }
+
+    prove (ancestor.implied_from <= level) == is_implied(@hierarchy, member, level, ancestor.member)
+    if level < ancestor.implied_from and @hierarchy.members[ancestor.member].level <= level {
+      parts.push(ancestor.member)
+    }
+  }
+
+  parts
 }
 
 // Returns each member's parents over the links that count, in ascending order. A parent that's
@@ -192,10 +330,7 @@ pub fn Ancestry.direct_parents(self) -> List<List<Size>> {
       if mark is some(earlier) { earlier < member }
     }
 
-    var parents = entry.parents.sorted()
-    parents.dedup()
-    prove is_ascending(parents)
-    prove every parent: Size { parents.has(parent) == entry.parents.has(parent) }
+    parents = in_order(entry.parents)
     if parents.size > 1 { @mark_ancestors(parents, member, edit implied_for) }
     prove every parent in parents {
       (implied_for[parent] != member) == link_counts(@hierarchy, member, parent)
@@ -216,7 +351,10 @@ pub fn Ancestry.direct_parents(self) -> List<List<Size>> {
 // Puts `mark` on each member that's above one of `members`.
 fn Ancestry.mark_ancestors(self, members: [Size], mark: Size, edit marks: [Size?]) {
   proved require marks.size == @hierarchy.members.size
-  proved require every member in members { member < marks.size }
+  proved require every member in members {
+    member < marks.size and are_ancestors(@hierarchy, member, @kept[member])
+  }
+
   claim every above, after in marks {
     after
       == if any member in members { member != above and belongs_to(@hierarchy, member, above) } {
@@ -239,17 +377,18 @@ fn Ancestry.mark_ancestors(self, members: [Size], mark: Size, edit marks: [Size?
     }
 
     spec before = marks
-    for done, ancestor in @lineages[member] {
+    proof ancestors_are_listed(@hierarchy, member, @kept[member])
+    for done, ancestor in @kept[member] {
       invariant every above, after in marks {
         after
-          == if above != member and @lineages[member][..done].has(above) {
+          == if any i in 0..done { @kept[member][i].member == above } {
             mark
           } else {
             before[above]
           }
       }
 
-      if ancestor != member { marks[ancestor] = mark }
+      marks[ancestor.member] = mark
     }
   }
 }

@@ -12,23 +12,25 @@ fn istanbul() -> Ancestry {
   ]))
 }
 
-test "a lineage has each ancestor once, whatever order the members came in" {
-  expect istanbul().down_to(0, 2) == [0, 1, 2, 3, 4]
-  expect istanbul().down_to(2, 2) == [2, 3]
-  expect istanbul().down_to(5, 2) == [5]
+fn ancestors_of(member: Size) -> List<Ancestor> {
+  ancestry = istanbul()
+  var scratch = Scratch(ancestry.hierarchy)
+  ancestry.ancestors(member, edit scratch)
 }
 
-test "a lineage can be cut at a level" {
-  expect istanbul().down_to(0, 1) == [1, 2, 3, 4]
-  expect istanbul().at_level(0, 1) == [1, 2]
-  expect istanbul().at_level(0, 0) == [3, 4]
-  expect istanbul().at_level(5, 1) == []
+test "a member has each ancestor once, whatever order the members came in" {
+  expect ancestors_of(0).map(ancestor => ancestor.member) == [1, 2, 3, 4]
+  expect ancestors_of(2).map(ancestor => ancestor.member) == [3]
+  expect ancestors_of(5) == []
+}
+
+test "an ancestor is implied from the highest level that has something under it" {
+  expect ancestors_of(0).map(ancestor => ancestor.implied_from) == [2, 2, 1, 1]
 }
 
 test "the most specific members leave out their own ancestors" {
-  expect istanbul().most_specific(0, 2) == [0]
-  expect istanbul().most_specific(0, 1) == [1, 2]
-  expect istanbul().most_specific(0, 0) == [3, 4]
+  expect istanbul().most_specific(proof_only(0), ancestors_of(0), 1) == [1, 2]
+  expect istanbul().most_specific(proof_only(0), ancestors_of(0), 0) == [3, 4]
 }
 
 test "a link that says nothing new doesn't count" {

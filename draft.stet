@@ -1,54 +1,50 @@
 // The steps that build a tree.
 
-import ./ancestry { Ancestry, belongs_to, is_ascending }
+part proofs/draft
+
+import ./ancestry { Ancestry, Scratch, are_most_specific, in_order, is_ascending }
 import ./hierarchy { Hierarchy }
-import ./node { Node, agree, are_continued, are_distinct, are_sound, is_linked, leads_down, suits }
+import ./node {
+  Node, agree, are_continued, are_distinct, are_listed, are_sound, is_linked, leads_down,
+  parents_make_the_nearest_node, parts_decide_what_suits, reaches, suits,
+}
 
 // A tree in which some of the original members may not have been given their parent yet.
 pub type Draft {
   pub readonly ancestry: Ancestry,
   pub readonly nodes: List<Node>,
-  // Finds a node by its level and lineage. Placeholders are left out, so that none is used twice.
-  reusable: Map<(Size, List<Size>), Size>,
+  // Finds a combined node by its parts.
+  combined: Map<List<Size>, Size>,
 }
   claim are_sound(@ancestry.hierarchy, @nodes)
   claim are_distinct(@ancestry.hierarchy, @nodes)
   claim every id, node in @nodes { id < @ancestry.hierarchy.members.size or is_linked(node) }
-  claim every key, id in @reusable {
-    id < @nodes.size and is_key_of(@ancestry.hierarchy, key.0, key.1, @nodes[id])
+  claim every parts, id in @combined {
+    id < @nodes.size
+      and @nodes[id].kind is :combined
+      and are_most_specific(@ancestry.hierarchy, @nodes[id].source, @nodes[id].level, parts)
   }
-  claim every node in @nodes { is_indexed(@ancestry.hierarchy, @reusable, node) }
-
-// A node that could be a parent is in `reusable`, unless it's a placeholder.
-spec fn is_indexed(
-  hierarchy: Hierarchy,
-  reusable: Map<(Size, List<Size>), Size>,
-  node: Node,
-) -> Bool {
-  node.level + 1 >= hierarchy.levels.size or every lineage: List<Size> {
-    if is_key_of(hierarchy, node.level, lineage, node) { reusable.has((node.level, lineage)) }
-  }
-}
-
-proof fn has_one_key(hierarchy: Hierarchy, node: Node, lineage: [Size]) {
-  require is_key_of(hierarchy, node.level, lineage, node)
-  claim every other: List<Size> {
-    if is_key_of(hierarchy, node.level, other, node) { other == lineage }
-  } by {
-    same_members_sorted(other, lineage, (a, b) => a < b)
-  }
-}
-
-// The level and the list say what this node stands for.
-spec fn is_key_of(hierarchy: Hierarchy, level: Size, lineage: [Size], node: Node) -> Bool {
-  not node.is_placeholder()
-    and node.level == level
-    and node.source < hierarchy.members.size
-    and is_ascending(lineage)
-    and every other: Size {
-      lineage.has(other)
-        == (belongs_to(hierarchy, node.source, other) and hierarchy.members[other].level <= level)
+  claim every id, node in @nodes {
+    if node.kind is :combined {
+      any _, other in @combined { other == id }
     }
+  }
+
+// How a member's path gets from the nodes that already exist down to the member.
+data Route {
+  // The lowest node that it can share with others.
+  nearest: Size?,
+  // The parts of the combined nodes that it needs below that, by level. Any other level has a gap.
+  missing: Map<Size, List<Size>> = Map(),
+}
+
+// The member's path needs a combined node with these parts at `level`, or a gap if there are none.
+spec fn is_needed(hierarchy: Hierarchy, member: Size, level: Int, parts: [Size]) -> Bool {
+  if parts.is_empty() {
+    not reaches(hierarchy, member, level)
+  } else {
+    reaches(hierarchy, member, level) and are_most_specific(hierarchy, member, level, parts)
+  }
 }
 
 // A step keeps the hierarchy, and only adds nodes.
@@ -63,28 +59,22 @@ pub fn Draft.new(take ancestry: Ancestry) -> Draft {
   claim result.nodes.size == result.ancestry.hierarchy.members.size
   claim every node in result.nodes { node.parent is none and node.kind is :original }
 
-  var nodes = List<Node>(), reusable = Map<(Size, List<Size>), Size>()
-  for member, entry in ancestry.hierarchy.members {
-    invariant nodes.size == member
+  nodes = List.filled_by(ancestry.hierarchy.members.size, member => Node {
+    kind: :original,
+    level: ancestry.hierarchy.members[member].level,
+    parent: none,
+    source: member,
+  })
 
-    nodes.push(Node { kind: :original, level: entry.level, parent: none, source: member })
-
-    // Most members are at the lowest level, where nothing will look for a parent.
-    if entry.level + 1 < ancestry.hierarchy.levels.size {
-      lineage = ancestry.down_to(member, entry.level)
-      proof has_one_key(ancestry.hierarchy, nodes[member], lineage)
-      reusable[(entry.level, lineage)] = member
-    }
-  }
-
-  Draft { ancestry, nodes, reusable }
+  Draft { ancestry, nodes, combined: Map() }
 }
 
 // Gives an original member its one parent, and adds any nodes that are missing above it.
-pub fn Draft.link(edit self, member: Size) {
-  proved require member < @ancestry.hierarchy.members.size
+pub fn Draft.link(edit self, member: Size, edit scratch: Scratch) {
+  proved require member < @ancestry.hierarchy.members.size == scratch.implied_from.size
   proved require @nodes[member].parent is none and @is_complete()
   claim identical(@ancestry, old @ancestry) and @nodes.size >= old @nodes.size
+  claim scratch.implied_from.size == old scratch.implied_from.size
   claim is_linked(@nodes[member]) and @is_complete()
   spec entry = old @ancestry.hierarchy.members[member]
   claim if @ancestry.hierarchy.is_plainly_linked(entry) {
@@ -94,7 +84,8 @@ pub fn Draft.link(edit self, member: Size) {
   claim every id in 0..old @nodes.size { id == member or @nodes[id] == (old @nodes)[id] }
   claim every id in old @nodes.size..@nodes.size { @nodes[id].kind is not :filler }
 
-  var parent = @nearest_node_above(member)
+  route = @find_route(member, edit scratch)
+  var parent = route.nearest
   first_missing = if parent is some(nearest) { @nodes[nearest].level + 1 } else { 0 }
   for level in first_missing..@nodes[member].level {
     // The path is in place down to `parent`, and none of the nodes that it still needs exists yet.
@@ -106,7 +97,7 @@ pub fn Draft.link(edit self, member: Size) {
       parent == @nodes.size - 1 and @awaits_child(member)
     }
 
-    parent = @add_above(member, level, parent)
+    parent = @add_above(member, level, parent, route.missing.get(level) else [])
   }
 
   @nodes[member].parent = parent
@@ -142,40 +133,95 @@ spec fn Draft.lacks_nodes(self, member: Size, first: Int) -> Bool {
   }
 }
 
-// Returns the lowest node that the member's path can share with others.
-fn Draft.nearest_node_above(self, member: Size) -> Size? {
-  proved require member < @ancestry.hierarchy.members.size
-  claim if result is some(id) {
+// Goes up from a member until it finds a node that the member's path can share.
+fn Draft.find_route(self, member: Size, edit scratch: Scratch) -> Route {
+  proved require member < @ancestry.hierarchy.members.size == scratch.implied_from.size
+  claim scratch.implied_from.size == old scratch.implied_from.size
+  spec hierarchy = @ancestry.hierarchy
+  claim if result.nearest is some(id) {
     id < @nodes.size
       and not @nodes[id].is_placeholder()
       and @nodes[id].level < @nodes[member].level
-      and agree(@ancestry.hierarchy, @nodes[id].source, member, @nodes[id].level)
+      and agree(hierarchy, @nodes[id].source, member, @nodes[id].level)
   }
 
-  claim if @ancestry.hierarchy.is_plainly_linked(@ancestry.hierarchy.members[member]) {
-    result == @ancestry.hierarchy.members[member].parents.first()
+  claim if hierarchy.is_plainly_linked(hierarchy.members[member]) {
+    result.nearest == hierarchy.members[member].parents.first()
   }
 
-  claim @lacks_nodes(member, if result is some(id) { @nodes[id].level + 1 } else { 0 })
+  claim @lacks_nodes(member, if result.nearest is some(id) { @nodes[id].level + 1 } else { 0 })
+  claim every level in 0..@nodes[member].level {
+    (result.nearest is some(id) and level <= @nodes[id].level)
+      or is_needed(hierarchy, member, level, result.missing.get(level) else [])
+  }
 
+  // Usually some node is made of just the member's parents, and no ancestors have to be read.
   entry = @ancestry.hierarchy.members[member]
-  if entry.parents is [parent] and @nodes[parent].level + 1 == entry.level { return parent }
+  parents = in_order(entry.parents)
+  if @node_made_of(parents) is some(node) {
+    proof parents_make_the_nearest_node(hierarchy, @nodes[node], member, parents)
+    proof nothing_suits_a_gap(self, member, @nodes[node].level + 1)
+    return Route { nearest: node }
+  }
 
+  ancestors = @ancestry.ancestors(member, edit scratch)
+  var missing = Map<Size, List<Size>>()
   for level in reverse 0..entry.level {
     invariant @lacks_nodes(member, level)
+    invariant every done, _ in missing { done >= level }
+    invariant every done in level..entry.level {
+      is_needed(hierarchy, member, done, missing.get(done) else [])
+    }
 
-    lineage = @ancestry.down_to(member, level)
-    if @reusable.get((level, lineage)) is some(node) { return node }
+    parts = @ancestry.most_specific(proof_only(member), ancestors, level)
+    prove reaches(hierarchy, member, level) == any part in parts { @nodes[part].level == level }
+    if parts.any(part => @nodes[part].level == level) {
+      prove every node in @nodes {
+        node.is_placeholder()
+          or suits(hierarchy, node, member, level)
+            == are_most_specific(hierarchy, node.source, node.level, parts)
+      } by {
+        if not node.is_placeholder() {
+          parts_decide_what_suits(hierarchy, node, member, level, parts)
+        }
+      }
+
+      if @node_made_of(parts) is some(node) { return Route { nearest: node, missing } }
+      missing[level] = parts
+    }
   }
 
-  none
+  Route { nearest: none, missing }
+}
+
+// Returns the node that has just these parts, leaving out placeholders.
+fn Draft.node_made_of(self, parts: [Size]) -> Size? {
+  proved require is_ascending(parts)
+    and every part in parts { part < @ancestry.hierarchy.members.size }
+  claim if parts is [only] { result == only }
+  claim if result is some(id) {
+    id < @nodes.size
+      and not @nodes[id].is_placeholder()
+      and are_most_specific(@ancestry.hierarchy, @nodes[id].source, @nodes[id].level, parts)
+  }
+
+  claim if result is none {
+    every node in @nodes {
+      node.is_placeholder()
+        or not are_most_specific(@ancestry.hierarchy, node.source, node.level, parts)
+    }
+  }
+
+  proof parts_find_their_node(self, parts)
+  if parts is [only] { only } else { @combined.get(parts) }
 }
 
 // Adds the node that stands for a member's ancestors at `level`, and returns it.
-fn Draft.add_above(edit self, member: Size, level: Size, parent: Size?) -> Size {
+fn Draft.add_above(edit self, member: Size, level: Size, parent: Size?, parts: [Size]) -> Size {
   proved require member < @ancestry.hierarchy.members.size
   proved require level < @nodes[member].level and @can_continue(member, level, parent)
   proved require @lacks_nodes(member, level)
+    and is_needed(@ancestry.hierarchy, member, level, parts)
   claim @extends(old self) and @can_continue(member, level + 1, result)
   claim @lacks_nodes(member, level + 1)
   claim result == old @nodes.size and @nodes.size == result + 1
@@ -183,13 +229,17 @@ fn Draft.add_above(edit self, member: Size, level: Size, parent: Size?) -> Size 
   claim @nodes[result].kind is not :filler
 
   added = @nodes.size
-  if @ancestry.at_level(member, level).is_empty() {
+  if parts.is_empty() {
     @nodes.push(Node { kind: :gap, level, parent, source: member })
   } else {
-    lineage = @ancestry.down_to(member, level)
+    prove not @combined.has(parts) by {
+      if @combined.get(parts) is some(id) {
+        parts_decide_what_suits(@ancestry.hierarchy, @nodes[id], member, level, parts)
+      }
+    }
+
     @nodes.push(Node { kind: :combined, level, parent, source: member })
-    proof has_one_key(@ancestry.hierarchy, @nodes[added], lineage)
-    @reusable[(level, lineage)] = added
+    @combined[parts] = added
   }
 
   added
@@ -241,5 +291,43 @@ pub spec fn Draft.is_leaf_of(self, member: Int, leaf: Size) -> Bool {
     and @nodes[leaf].kind is :original | :filler
 }
 
-// Gives up the index, and keeps the rest.
-pub fn Draft.finish(take self) -> (Ancestry, List<Node>) { (take @ancestry, take @nodes) }
+// Takes the draft apart, and returns each combined node's parts too.
+pub fn Draft.finish(take self) -> (Ancestry, List<Node>, Map<Size, List<Size>>) {
+  claim identical(result.0, old @ancestry) and result.1 == old @nodes
+  claim are_listed(result.0.hierarchy, result.1, result.2)
+
+  Draft { ancestry, nodes, combined } = take self
+  var combinations = Map<Size, List<Size>>()
+  pairs = combined.into_list()
+  spec all = pairs
+  prove every (parts, id) in all {
+    id < nodes.size
+      and are_most_specific(ancestry.hierarchy, nodes[id].source, nodes[id].level, parts)
+  }
+
+  prove every id, node in nodes {
+    if node.kind is :combined {
+      any pair in all { pair.1 == id }
+    }
+  }
+
+  for at, (parts, id) in take pairs {
+    invariant every done, listed in combinations {
+      done < nodes.size
+        and are_most_specific(ancestry.hierarchy, nodes[done].source, nodes[done].level, listed)
+    }
+
+    invariant every i in 0..at { combinations.has(all[i].1) }
+
+    combinations[id] = parts
+  }
+
+  prove every id, node in nodes {
+    if node.kind is :combined {
+      combinations.get(id) is some(parts)
+        and are_most_specific(ancestry.hierarchy, node.source, node.level, parts)
+    }
+  }
+
+  (ancestry, nodes, combinations)
+}

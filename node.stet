@@ -6,7 +6,7 @@
 
 part proofs/node
 
-import ./ancestry { belongs_to, is_most_specific }
+import ./ancestry { belongs_to, is_ascending, is_most_specific }
 import ./hierarchy { Hierarchy }
 
 // A gap is a placeholder above a member, and a filler is one below it.
@@ -185,6 +185,26 @@ pub spec fn are_distinct(hierarchy: Hierarchy, nodes: [Node]) -> Bool {
   every later, node in nodes {
     every earlier in 0..later {
       node.is_placeholder() or not suits(hierarchy, nodes[earlier], node.source, node.level)
+    }
+  }
+}
+
+// The list has just the parts of this node, in the order of the input.
+pub spec fn are_parts_of(hierarchy: Hierarchy, node: Node, parts: [Size]) -> Bool {
+  is_ascending(parts) and every part: Size {
+    parts.has(part) == is_part(hierarchy, node.source, node.level, part)
+  }
+}
+
+// Each combined node's parts are in `combinations`.
+pub spec fn are_listed(
+  hierarchy: Hierarchy,
+  nodes: [Node],
+  combinations: Map<Size, List<Size>>,
+) -> Bool {
+  every id, node in nodes {
+    if node.kind is :combined {
+      combinations.get(id) is some(parts) and are_parts_of(hierarchy, node, parts)
     }
   }
 }

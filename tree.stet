@@ -2,12 +2,12 @@
 
 part proofs/tree
 
-import ./ancestry { Ancestry, belongs_to, is_ascending }
+import ./ancestry { Ancestry, Scratch, belongs_to, is_ascending }
 import ./draft { Draft }
 import ./hierarchy { Hierarchy }
 import ./node {
-  Node, agree, are_continued, are_distinct, are_filled_once, are_sound, are_unchanged, ends_early,
-  is_linked, is_part, leads_down, next_reached,
+  Node, agree, are_continued, are_distinct, are_filled_once, are_listed, are_sound, are_unchanged,
+  ends_early, is_linked, is_part, leads_down, next_reached,
 }
 
 pub type Tree {
@@ -48,32 +48,12 @@ pub type Tree {
     }
   }
 
-// The list has just the parts of this node, in the order of the input.
-spec fn are_parts_of(hierarchy: Hierarchy, node: Node, parts: [Size]) -> Bool {
-  is_ascending(parts) and every part: Size {
-    parts.has(part) == is_part(hierarchy, node.source, node.level, part)
-  }
-}
-
-// The list has just the original members that this node stands for at its own level, in that order.
+// The list has just the original members that this node stands for at its own level, in order.
 spec fn are_at_level(hierarchy: Hierarchy, node: Node, members: [Size]) -> Bool {
   node.source < hierarchy.members.size and is_ascending(members) and every other: Size {
     members.has(other)
       == (belongs_to(hierarchy, node.source, other)
         and hierarchy.members[other].level == node.level)
-  }
-}
-
-// Each combined node's parts are in `combinations`.
-spec fn are_listed(
-  hierarchy: Hierarchy,
-  nodes: [Node],
-  combinations: Map<Size, List<Size>>,
-) -> Bool {
-  every id, node in nodes {
-    if node.kind is :combined {
-      combinations.get(id) is some(parts) and are_parts_of(hierarchy, node, parts)
-    }
   }
 }
 
@@ -89,13 +69,15 @@ pub fn Tree.new(take ancestry: Ancestry, records: [Size]) -> Tree {
   }
 
   member_count = ancestry.hierarchy.members.size
+  var scratch = Scratch(ancestry.hierarchy)
   var draft = Draft(ancestry)
   for member in 0..member_count {
+    invariant scratch.implied_from.size == member_count
     invariant every id in 0..member { is_linked(draft.nodes[id]) }
     invariant every id in member..member_count { draft.nodes[id].parent is none }
     invariant if hierarchy.is_regular(records) { are_unchanged(hierarchy, draft.nodes, member) }
 
-    draft.link(member)
+    draft.link(member, edit scratch)
   }
 
   ends = find_ends(draft.nodes, records)
@@ -127,25 +109,10 @@ pub fn Tree.new(take ancestry: Ancestry, records: [Size]) -> Tree {
     leaf_of.push(if ends[member] { draft.extend_down(member) } else { member })
   }
 
-  (kept, nodes) = draft.finish()
-  combinations = list_combinations(kept, nodes)
+  (kept, nodes, combinations) = draft.finish()
   narrowed = narrow(kept.hierarchy, nodes, combinations)
   leaves = records.map(member => leaf_of[member])
   Tree { ancestry: kept, nodes, leaves, combinations, narrowed }
-}
-
-fn list_combinations(ancestry: Ancestry, nodes: [Node]) -> Map<Size, List<Size>> {
-  proved require are_sound(ancestry.hierarchy, nodes)
-  claim are_listed(ancestry.hierarchy, nodes, result)
-
-  var combinations = Map<Size, List<Size>>()
-  for id, node in nodes {
-    if node.kind is :combined {
-      combinations[id] = ancestry.most_specific(node.source, node.level)
-    }
-  }
-
-  combinations
 }
 
 // For each combined node that has parts at higher levels, returns those at its own.
@@ -163,8 +130,16 @@ fn narrow(
 
   var narrowed = Map<Size, List<Size>>()
   for id, node in nodes {
+    invariant every done, _ in narrowed { done < id }
+    invariant every done in 0..id {
+      if nodes[done].kind is :combined {
+        are_at_level(hierarchy, nodes[done], narrowed.get(done) else combinations[done])
+      }
+    }
+
     if node.kind is not :combined { continue }
     parts = combinations[id]
+    proof parts_include_the_level(hierarchy, node, parts)
     if parts.any(part => hierarchy.members[part].level < node.level) {
       narrowed[id] = parts.filter(part => hierarchy.members[part].level == node.level)
     }
@@ -269,9 +244,17 @@ pub fn Tree.stands_for(self, id: Size) -> List<Size> {
 
   match @nodes[id].kind {
     :original => [id]
-    :combined => @narrowed.get(id) else @combinations[id]
+    :combined => @combines(id)
     :gap | :filler => []
   }
+}
+
+// Returns the parts of a combined node that are at its own level.
+fn Tree.combines(self, id: Size) -> [Size] {
+  proved require id < @nodes.size and @nodes[id].kind is :combined
+  claim are_at_level(@ancestry.hierarchy, @nodes[id], result)
+
+  if @narrowed.get(id) is some(parts) { parts } else { @combinations[id] }
 }
 
 // Returns the original members at higher levels that a node is under.
@@ -285,23 +268,22 @@ pub fn Tree.ancestors(self, id: Size) -> List<Size> {
       == (belongs_to(hierarchy, node.source, other) and hierarchy.members[other].level < node.level)
   }
 
-  var found = List<Size>(), below = id
-  while @nodes[below].parent is some(parent) {
-    invariant below < @nodes.size and @nodes[below].level <= node.level
-    invariant agree(hierarchy, @nodes[below].source, node.source, @nodes[below].level)
+  var found = List<Size>()
+  for level, above in @path_to(id)[..@nodes[id].level] {
     invariant every other: Size {
       found.has(other)
-        == (belongs_to(hierarchy, node.source, other)
-          and @nodes[below].level <= hierarchy.members[other].level < node.level)
+        == (belongs_to(hierarchy, node.source, other) and hierarchy.members[other].level < level)
     }
 
-    decreases @nodes[below].level
-
-    found.append(@stands_for(parent))
-    below = parent
+    match @nodes[above].kind {
+      :original => found.push(above)
+      :combined => found.extend(@combines(above))
+      :gap | :filler => {}
+    }
   }
 
-  found.sort()
+  // Members are often given from the top down, and this sort is quick on what's already in order.
+  found.sort_with((a, b) => a < b)
   found.dedup()
   found
 }

@@ -2,7 +2,9 @@
 
 part of node
 
-import ../ancestry { belonging_is_transitive, is_in_lineage, most_specific_implies_the_rest }
+import ../ancestry {
+  are_most_specific, belonging_is_transitive, is_in_lineage, most_specific_implies_the_rest,
+}
 
 // The parts say just what a member's lineage is, at `level` and above it.
 pub proof fn parts_give_the_lineage(hierarchy: Hierarchy, member: Size, level: Int, other: Size) {
@@ -84,4 +86,77 @@ pub proof fn keys_decide_meeting(hierarchy: Hierarchy, a: Size, b: Size, level: 
   }
 
   parts_decide_meeting(hierarchy, a, b, level)
+}
+
+// The parts say just what that much of a lineage is, and the lowest of them is at the level.
+proof fn parts_span_the_lineage(hierarchy: Hierarchy, member: Size, level: Int, parts: [Size]) {
+  require member < hierarchy.members.size, are_most_specific(hierarchy, member, level, parts)
+  claim every part in parts {
+    part < hierarchy.members.size and hierarchy.members[part].level <= level
+  }
+
+  claim if reaches(hierarchy, member, level) {
+    any part in parts { hierarchy.members[part].level == level }
+  }
+
+  claim every other: Size {
+    is_in_lineage(hierarchy, member, level, other)
+      == any part in parts { belongs_to(hierarchy, part, other) }
+  } by {
+    if is_in_lineage(hierarchy, member, level, other) {
+      most_specific_implies_the_rest(hierarchy, member, level, other)
+    }
+
+    prove every part in parts {
+      if belongs_to(hierarchy, part, other) { belongs_to(hierarchy, member, other) }
+    } by {
+      belonging_is_transitive(hierarchy, member, part)
+    }
+  }
+}
+
+// A member's path can go through just the nodes that have the same parts as it has there.
+pub proof fn parts_decide_what_suits(
+  hierarchy: Hierarchy,
+  node: Node,
+  member: Size,
+  level: Int,
+  parts: [Size],
+) {
+  require reaches(hierarchy, node.source, node.level), not node.is_placeholder()
+  require reaches(hierarchy, member, level), are_most_specific(hierarchy, member, level, parts)
+  claim suits(hierarchy, node, member, level)
+    == are_most_specific(hierarchy, node.source, node.level, parts)
+
+  if are_most_specific(hierarchy, node.source, node.level, parts) {
+    parts_span_the_lineage(hierarchy, member, level, parts)
+    parts_span_the_lineage(hierarchy, node.source, node.level, parts)
+    prove node.level == level
+  }
+}
+
+// A node that's made of just a member's parents has all of that member's ancestors.
+pub proof fn parents_make_the_nearest_node(
+  hierarchy: Hierarchy,
+  node: Node,
+  member: Size,
+  parents: [Size],
+) {
+  require member < hierarchy.members.size, reaches(hierarchy, node.source, node.level)
+  require are_most_specific(hierarchy, node.source, node.level, parents)
+  require every parent: Size {
+    parents.has(parent) == hierarchy.members[member].parents.has(parent)
+  }
+
+  claim node.level < hierarchy.members[member].level
+    and agree(hierarchy, node.source, member, node.level)
+  claim every level in node.level + 1..hierarchy.members[member].level {
+    not reaches(hierarchy, member, level)
+  }
+
+  parts_span_the_lineage(hierarchy, node.source, node.level, parents)
+  prove every other: Size {
+    is_in_lineage(hierarchy, node.source, node.level, other)
+      == (other != member and belongs_to(hierarchy, member, other))
+  }
 }

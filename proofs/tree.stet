@@ -3,7 +3,7 @@
 part of tree
 
 import ../ancestry { belonging_is_transitive, is_in_lineage }
-import ../node { first_child, parts_give_the_lineage, should_meet }
+import ../node { are_parts_of, first_child, parts_give_the_lineage, reaches, should_meet }
 
 // With just one part, it would stand for the same thing as that original member does.
 proof fn a_combined_node_has_two_parts(tree: Tree, id: Size) {
@@ -95,4 +95,20 @@ pub proof fn an_early_end_is_filled(tree: Tree, member: Size, level: Int) {
   }
 
   if level > hierarchy.members[member].level + 1 { an_early_end_is_filled(tree, member, level - 1) }
+}
+
+// Nothing is under a part that's at its node's own level, so all of those are among the parts.
+proof fn parts_include_the_level(hierarchy: Hierarchy, node: Node, parts: [Size]) {
+  require reaches(hierarchy, node.source, node.level), are_parts_of(hierarchy, node, parts)
+  claim every part in parts {
+    part < hierarchy.members.size and hierarchy.members[part].level <= node.level
+  }
+
+  claim every other: Size {
+    (parts.has(other) and hierarchy.members[other].level == node.level)
+      == (belongs_to(hierarchy, node.source, other)
+        and hierarchy.members[other].level == node.level)
+  }
+
+  prove next_reached(hierarchy, node.source, node.level) == node.level
 }
