@@ -137,7 +137,6 @@ pub fn Ancestry.new(take hierarchy: Hierarchy) -> Ancestry {
   // Going down a level at a time means that a member's parents are always done before it.
   for level in 0..hierarchy.levels.size {
     for at, member in hierarchy.members {
-      invariant kept.size == hierarchy.members.size == scratch.implied_from.size
       invariant every done, entry in hierarchy.members {
         if is_parent[done] and (entry.level < level or (entry.level == level and done < at)) {
           are_ancestors(hierarchy, done, kept[done])
@@ -193,7 +192,6 @@ fn Scratch.inherit(
   entry = hierarchy.members[member]
   var found = List<Size>()
   for at, parent in entry.parents {
-    invariant @implied_from.size == kept.size and are_noted(found, @implied_from)
     invariant every other: Size {
       every level: Int {
         is_noted(@implied_from, level, other) == any i in 0..at {
@@ -230,15 +228,7 @@ fn note(ancestors: [Ancestor], edit found: List<Size>, edit noted: [Size?]) {
     }
   }
 
-  for at, ancestor in ancestors {
-    invariant are_noted(found, noted)
-    invariant every other: Size {
-      every level: Int {
-        is_noted(noted, level, other)
-          == (is_noted(old noted, level, other) or implies(ancestors[..at], level, other))
-      }
-    }
-
+  for ancestor in ancestors {
     if noted[ancestor.member] is some(level) {
       if ancestor.implied_from < level { noted[ancestor.member] = ancestor.implied_from }
     } else {
@@ -264,11 +254,6 @@ fn collect(take found: List<Size>, edit noted: [Size?]) -> List<Ancestor> {
 
   // The list is a few runs that are each in order, which this sort is quick to merge.
   found.sort_with((a, b) => a < b)
-  prove is_ascending(found)
-  prove every other: Size {
-    found.has(other) == (other < noted.size and noted[other] is not none)
-  }
-
   ancestors = found.map(member => Ancestor { member, implied_from: noted[member] else never })
   for member in found { noted[member] = none }
   ancestors
@@ -299,14 +284,12 @@ pub fn Ancestry.most_specific(
   proof ancestors_are_listed(@hierarchy, member, ancestors)
   var parts = List<Size>()
   for at, ancestor in ancestors {
-    invariant is_ascending(parts)
     invariant every part: Size {
       parts.has(part)
         == (is_most_specific(@hierarchy, member, level, part)
           and any i in 0..at { ancestors[i].member == part })
     }
 
-    prove (ancestor.implied_from <= level) == is_implied(@hierarchy, member, level, ancestor.member)
     if level < ancestor.implied_from and @hierarchy.members[ancestor.member].level <= level {
       parts.push(ancestor.member)
     }

@@ -300,17 +300,6 @@ pub fn Draft.finish(take self) -> (Ancestry, List<Node>, Map<Size, List<Size>>) 
   var combinations = Map<Size, List<Size>>()
   pairs = combined.into_list()
   spec all = pairs
-  prove every (parts, id) in all {
-    id < nodes.size
-      and are_most_specific(ancestry.hierarchy, nodes[id].source, nodes[id].level, parts)
-  }
-
-  prove every id, node in nodes {
-    if node.kind is :combined {
-      any pair in all { pair.1 == id }
-    }
-  }
-
   for at, (parts, id) in take pairs {
     invariant every done, listed in combinations {
       done < nodes.size

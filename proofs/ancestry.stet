@@ -56,11 +56,6 @@ proof fn implying_goes_by_parents(hierarchy: Hierarchy, member: Size, level: Int
   claim is_implied(hierarchy, member, level, other) == any parent in entry.parents {
     (parent == other and entry.level <= level) or is_implied(hierarchy, parent, level, other)
   }
-
-  prove belongs_to(hierarchy, member, member)
-  prove every parent in entry.parents {
-    belongs_to(hierarchy, parent, parent) and belongs_to(hierarchy, member, parent)
-  }
 }
 
 // The member itself implies every one of its ancestors, so the list has them all.
@@ -88,7 +83,5 @@ proof fn ancestors_are_listed(hierarchy: Hierarchy, member: Size, ancestors: [An
     if other != member and belongs_to(hierarchy, member, other) {
       implies(ancestors, hierarchy.members[member].level, other)
     }
-  } by {
-    prove is_in_lineage(hierarchy, member, hierarchy.members[member].level, member)
   }
 }

@@ -11,11 +11,6 @@ proof fn parts_find_their_node(draft: Draft, parts: [Size]) {
     }
   } by {
     if are_most_specific(draft.ancestry.hierarchy, node.source, node.level, parts) {
-      if node.kind is :original {
-        prove every part: Size { parts.has(part) == (part == node.source) }
-        same_members_sorted(parts, [node.source], (a, b) => a < b)
-      }
-
       prove every key, other in draft.combined {
         if other == id { key == parts }
       } by {

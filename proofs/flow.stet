@@ -118,9 +118,11 @@ proof fn gifts_are_unsplit(
     held(own, after, other) == held(own, before, other)
       or held(own, after, other) <= unsplit(own, after, settled)
   } by {
+    // A settled member was given nothing, and any other holds a part of what's still to be split.
     if settled.get(other) != true { what_is_held_is_unsplit(own, after, settled, other) }
   }
 
+  // Each member's term in the sum grows by what it was given.
   sums_add(
     members,
     other => if settled.get(other) == true { 0 } else { held(own, before, other) },
@@ -287,6 +289,8 @@ pub proof fn every_level_shows_everything(flow: Flow, level: Size) {
     member => flow.given_below(level, member),
     member => flow.own_at(member) + flow.taken_from_below(level, member),
   )
+
+  // The other side is a sum of two as well.
   sums_add(
     members,
     member => flow.own_at(member),

@@ -131,7 +131,6 @@ pub proof fn parts_decide_what_suits(
   if are_most_specific(hierarchy, node.source, node.level, parts) {
     parts_span_the_lineage(hierarchy, member, level, parts)
     parts_span_the_lineage(hierarchy, node.source, node.level, parts)
-    prove node.level == level
   }
 }
 

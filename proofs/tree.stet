@@ -109,6 +109,4 @@ proof fn parts_include_the_level(hierarchy: Hierarchy, node: Node, parts: [Size]
       == (belongs_to(hierarchy, node.source, other)
         and hierarchy.members[other].level == node.level)
   }
-
-  prove next_reached(hierarchy, node.source, node.level) == node.level
 }

@@ -47,7 +47,7 @@ proof fn the_closest_move_first(
     }
   }
 
-  claim is_ranked(exact, unit, step, order) by { cases step == 1 }
+  claim is_ranked(exact, unit, step, order)
 }
 
 proof fn count_the_front(flags: [Bool], count: Int) {
