@@ -1,11 +1,7 @@
 # Notes
 
 ## Open questions
-- **Should a level's rows still add up when they're shown in a unit?** The ticket rounds each row and the
-  grand total to the nearest, but then rows of 40, 40 and 40 in a unit of 100 would be 0, 0 and 0 above a
-  total of 1, which breaks rule 10. The ticket doesn't lift that rule, so it's kept: just where the nearest
-  numbers don't add up, as few rows as possible are rounded the other way, here to 1, 0 and 0. None of
-  the ticket's cases is affected. If every row should be the nearest regardless, rule 10 needs an exception.
+None.
 
 ## What must always hold
 1. Every record has exactly one member at each level, and each of those is inside the one above it.
@@ -29,6 +25,11 @@ Those are about the evened-out hierarchy. In the split report:
     and labels, even those that come to 0.
 14. Every amount shown is less than one unit from the exact one, so a unit of 1 changes nothing.
 
+Of the package as a whole:
+
+15. A program that uses it as README.md shows can be released from a clean checkout.
+16. Reaching the same ancestors by more routes doesn't multiply the memory that evening out needs.
+
 ## Other rules
 - Keys and level names are compared exactly, with no trimming or folding of case. They may be empty.
 - A link that says nothing new is accepted and adds no member, as when a parent is listed twice, or a
@@ -46,9 +47,12 @@ Those are about the evened-out hierarchy. In the split report:
 In the split report:
 - A member's total, and not each record, is split among its parents by weight. Each share is rounded
   down, and the units left go to the largest fractions, with a tie to the key that sorts first by bytes.
-  A negative total is split as the positive one, and then negated.
+  A negative total is split as the positive one, and then negated. Ties always favor the same parents, and
+  the caller's remedy is to multiply the amounts.
 - A parent that's listed twice counts once, and one that's an ancestor of another parent doesn't count,
-  even if that other parent's weight is 0.
+  even if that other parent's weight is 0. Which links count depends on the hierarchy alone, and never on
+  weights, so a new link can move money.
+- A member with no parents, such as a category with no department, takes its share like any other.
 - A member has no weights, and splits equally, or has one from 0 to 1,000,000,000 for each link that
   counts, not all 0. Anything else is refused, even if the member has just one parent or nothing to split.
 - A level's rows are its own members, and then what skips it, ends above it or has no parent below it.
@@ -58,3 +62,5 @@ In the split report:
 - In a unit, an amount is rounded to the nearest, with a half going away from 0. If a level's rows then
   miss the grand total, those that were closest to rounding the other way do so, until they add up. On a
   tie, the row that moves is the one whose key sorts first by bytes, and then a member's skipping row.
+  So a row isn't always the nearest number, and rule 10 has no exception.
+- Each level is rounded by itself, so a parent's row can differ from the sum of its children's.

@@ -141,6 +141,15 @@ goes to the parent whose key sorts first by bytes. A negative total is split as 
 then negated. A parent that's listed twice counts once, and a link to an ancestor of another parent
 doesn't count.
 
+**A new link can move money, even with a weight of 0.** Which links count depends on the hierarchy alone,
+and never on weights. Say that Toys is in Kids, and that Card, which sold 1,000, is in Toys and directly in
+Media. Media and Kids get 500 each. If Toys is then put in Media too, with the weights Kids 1 and Media 0,
+Card's own link to Media stops counting, and Kids gets all 1,000.
+
+**A category with no department takes its share like any other, which lowers a department's row.** Watch for
+this if such categories are really tags. If Atlas sold 1,000, and is in Books (in Media) and in Sale, which has no
+parent, the split report has 500 for Media and 500 for (no Department: Sale). In `totals`, Media has all 1,000.
+
 **Separate reports, such as two months', can round differently from one report on both.** If Popup sells
 1 in each month and has no weights, Books gets both units. In one report, Books and Toys get 1 each.
 
@@ -148,7 +157,7 @@ doesn't count.
 counted in pieces, the first of 20 departments came out 19% over its exact share, and the last 12% under.
 The remedy is to multiply the amounts by 1,000, and ask for the rows in a unit of 1,000, so that a tie between
 parents only decides a thousandth of a piece. `total`, `gave` and `got` are then in thousandths. Those
-thousandths can still pile up if members have hundreds of parents, and a tie
+thousandths can still pile up, so **if members have hundreds of parents, use a factor of 1,000,000.** A tie
 [between rows](#in-dollars-or-thousands) still decides a whole piece.
 
 ```stet
@@ -286,7 +295,7 @@ rows: 100 products of 150 cents each can all show as 1 dollar, under a departmen
 ## What's only tested
 - The labels of new members, the wording of a `Problem`, and the order of `totals`.
 - The labels and order of the split report's rows, and the wording of a `WeightProblem`.
-- That multiplying the amounts by 1,000 evens out ties between a few parents.
+- That multiplying the amounts by 1,000 evens out ties between a few parents, and by 1,000,000 between 300.
 - That adding up by `stands_for` gives an original member's old total, and that matching members have
   the same totals.
 - That evening out a result again changes nothing, and that a link that says nothing new adds no member.

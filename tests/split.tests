@@ -344,3 +344,47 @@ test "multiplying small amounts by 1,000, as README.md advises, evens out the ti
   report = even_out(shop_levels, members, products).split(List.filled(300, scale))
   expect printed(report, 0, scale) == shown
 }
+
+test "with hundreds of parents it takes a factor of 1,000,000, as README.md advises" {
+  set_time_limit(120s)
+  stores = List.filled_by(300, n => "s{n.zero_pad(3)}")
+  products = List.filled_by(3000, n => "p{n}")
+  members =
+    stores.map(key => member(key, "Store")) + products.map(key => member(key, "Product", stores))
+  dimension = even_out(["Store", "Product"], members, products)
+  for (scale, first, last) in [(1000, 12, 9), (1_000_000, 10, 10)] {
+    rows = dimension.split(List.filled(3000, scale)).rows(0, scale)
+    expect rows[0].amount == first and rows[299].amount == last
+  }
+}
+
+// Card sold 1,000, and is in Toys and directly in Media.
+fn card_with(toys_weights: [(Str, Int)]) -> SplitReport {
+  members = [
+    member("Media", "Department"),
+    member("Kids", "Department"),
+    member("Toys", "Category", toys_weights.map(((parent, _)) => copy parent)),
+    member("Card", "Product", ["Toys", "Media"]),
+  ]
+
+  split(shop_levels, members, [("Card", 1000)], weights_of("Toys", toys_weights))
+}
+
+test "a new link can move money, even with a weight of 0" {
+  expect printed(card_with([("Kids", 1)]), 0) == "Media 500; Kids 500"
+  expect printed(card_with([("Kids", 1), ("Media", 0)]), 0) == "Media 0; Kids 1000"
+}
+
+test "a category with no department takes its share, but not in the evened-out totals" {
+  members = [
+    member("Media", "Department"),
+    member("Books", "Category", ["Media"]),
+    member("Sale", "Category"),
+    member("Atlas", "Product", ["Books", "Sale"]),
+  ]
+
+  dimension = even_out(shop_levels, members, ["Atlas"])
+  expect dimension.totals(0, [1000]).map((id, total) => "{dimension.label(id)} {total}")
+    == ["Media 1000", "(no Department: Sale) 0"]
+  expect printed(dimension.split([1000]), 0) == "Media 500; (no Department: Sale) 500"
+}
