@@ -116,8 +116,7 @@ def run(folder, *command, should_fail=False):
 def release(app, expected, *flags):
     shutil.rmtree(app / "out", ignore_errors=True)
     run(app, "stet", "release", *flags)
-    [program] = [path for path in (app / "out").iterdir() if os.access(path, os.X_OK)]
-    printed = run(app, program)
+    printed = run(app, app / "out/main")
     if printed != expected:
         sys.exit(f"{app.name} printed:\n{printed}")
     print(app.name, *flags, "was released", flush=True)
