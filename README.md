@@ -77,9 +77,26 @@ keys sorted.** Keys and labels follow the order of `members`, so one run can hav
 a `:filler_below` may be in just one run. If the levels or links differ, a match may have other ancestors.
 
 A million products with two million records are evened out in about half a second (test/large.stet).
-The time and memory that `even_out` takes grow with the number of levels, and with the ancestors of each
-member's parents. A million products that have 200 ancestors each take about 4 s and 2.5 GB. After that,
-`label`, `origin` and `stands_for` are quick however many ancestors a member has.
+The time that `even_out` takes grows with the number of levels, and with the ancestors of each member's
+parents, but not with the links among those ancestors. Memory goes to the input's links, to the ancestors of
+members that have children, and to the keys that combined members are made of. Reaching an ancestor by more
+routes takes no more.
+
+In each of these, a product has about 200 ancestors. The memory is the whole program's, with its input.
+test/shared.stet has the second, third and fourth.
+
+| The products | Time | Memory |
+|-|-|-|
+| A million, in a range that's in 199 stores | 0.5 s | 0.4 GB |
+| A million, each in the same 3 ranges, which are all in 197 stores | 0.4 s | 0.5 GB |
+| 250,000, each in the same 20 ranges, which are all in 180 stores | 0.3 s | 0.3 GB |
+| A million, each in 2 of 2,000 brands. A brand is in 50 of 1,000 stores, and a store in 10 regions or in all 100 | 4 to 6 s | 1.4 GB |
+| A million, each in the same 20 ranges, which are all in 180 stores, and also directly in one of those stores | 5 to 8 s | 1.9 GB |
+| A million, each in its own 20 of 100 ranges, which are all in 180 stores | 8 to 10 s | 1.7 GB |
+| A million, in a range that's in 199 stores, and each with a child of its own on a fourth level | 3 to 6 s | 4.1 GB |
+
+After that, `label`, `origin`, `stands_for` and `ancestors` take time by the size of their answer and the number
+of levels, so a short answer is quick however many ancestors a member has.
 
 ## The split report
 Many shared products make many combined members. The split report has none: it divides each original
@@ -300,8 +317,11 @@ rows: 100 products of 150 cents each can all show as 1 dollar, under a departmen
   the same totals.
 - That evening out a result again changes nothing, and that a link that says nothing new adds no member.
 - That very large, wide and deep hierarchies are evened out and split, and a million rows shown in a unit
-  (test/large.stet), and that a member with many ancestors is quick to explain (tests/speed.tests). No limit
-  on time or memory is proved.
+  (test/large.stet and test/shared.stet). That time and memory grow as described above, and that a short answer
+  is quick (tests/speed.tests). No limit on time or memory is proved.
+- That a caller can be released with an empty cache, from a clone and with `--fresh`, and under
+  `must only panic explicitly`. A caller's release proves some of the claims again, which takes a minute or two.
+  slow/release.py tries that, and the gate doesn't, so **run it after changing a claim or a proof.**
 
 The range of a level, a unit, a record or an Id, and the number of amounts, are checked on every call.
 
