@@ -95,7 +95,8 @@ pub fn Hierarchy.new(levels: [Text], members: [Member]) -> Hierarchy fails Probl
 pub fn Hierarchy.find(self, key: Str) -> Size? { @positions.get(key) }
 
 // The same, for a `proved require`. If one of those calls ordinary code, even by way of a spec
-// function, callers can't use the claims that rest on it to prove their guards (slow/release.py).
+// function, callers may be unable to prove their guards from our claims. Only slow/release.py shows
+// it.
 pub spec fn Hierarchy.position(self, key: Str) -> Size? { @positions.get(key) }
 
 data Repeated { name: Text }

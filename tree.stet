@@ -6,8 +6,8 @@ import ./ancestry { Ancestry, Scratch, belongs_to, is_ascending }
 import ./draft { Draft }
 import ./hierarchy { Hierarchy }
 import ./node {
-  Node, agree, are_continued, are_distinct, are_filled_once, are_listed, are_sound, are_unchanged,
-  ends_early, is_linked, is_part, leads_down, next_reached,
+  Node, agree, are_continued, are_distinct, are_filled_once, are_listed, are_parts_of, are_sound,
+  are_unchanged, ends_early, is_linked, is_part, leads_down, next_reached,
 }
 
 pub type Tree {
@@ -121,7 +121,16 @@ fn narrow(
   nodes: [Node],
   combinations: Map<Size, List<Size>>,
 ) -> Map<Size, List<Size>> {
-  proved require are_sound(hierarchy, nodes) and are_listed(hierarchy, nodes, combinations)
+  proved require are_sound(hierarchy, nodes)
+
+  // This is `are_listed` without its call of `get`, which would stop callers from proving their
+  // guards.
+  proved require every id, node in nodes {
+    if node.kind is :combined {
+      any other, parts in combinations { other == id and are_parts_of(hierarchy, node, parts) }
+    }
+  }
+
   claim every id, node in nodes {
     if node.kind is :combined {
       are_at_level(hierarchy, node, result.get(id) else combinations[id])

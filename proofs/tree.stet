@@ -3,7 +3,7 @@
 part of tree
 
 import ../ancestry { belonging_is_transitive, is_in_lineage }
-import ../node { are_parts_of, first_child, parts_give_the_lineage, reaches, should_meet }
+import ../node { first_child, parts_give_the_lineage, reaches, should_meet }
 
 // With just one part, it would stand for the same thing as that original member does.
 proof fn a_combined_node_has_two_parts(tree: Tree, id: Size) {
