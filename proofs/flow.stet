@@ -298,6 +298,9 @@ pub proof fn every_level_shows_everything(flow: Flow, level: Size) {
     member => flow.own_at(member) + flow.taken_from_below(level, member),
   )
   what_is_given_is_taken(flow, level)
+
+  // What's left is each member's own amount, which is the same by position as in the list.
+  prove members.sum(member => flow.own_at(member)) == flow.own.sum(amount => amount else 0)
 }
 
 spec fn Flow.own_at(self, member: Int) -> Int {
