@@ -80,7 +80,7 @@ A million products with two million records are evened out in about half a secon
 The time that `even_out` takes grows with the number of levels, and with the ancestors of each member's
 parents, but not with the links among those ancestors. Memory goes to the input's links, to the ancestors of
 members that have children, and to the keys that combined members are made of. Reaching an ancestor by more
-routes takes no more.
+routes takes no more memory.
 
 In each of these, a product has about 200 ancestors. The memory is the whole program's, with its input.
 test/shared.stet has the second, third and fourth.
