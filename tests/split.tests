@@ -3,10 +3,9 @@
 import ragged { Member, Row, Share, SplitReport, Weight, even_out }
 import sim
 import tasks
+import ../helpers { member, places }
 
 const shop_levels: [Text] = ["Department", "Category", "Product"]
-
-fn member(key: Str, level: Str, parents: [Text] = []) -> Member { Member { key, level, parents } }
 
 fn weights_of(member: Str, weights: [(Str, Int)]) -> List<Weight> {
   weights.map(((parent, weight)) => Weight { member, parent, weight })
@@ -22,8 +21,9 @@ fn split(
   dimension.split(records.map(((_, amount)) => amount), weights)
 }
 
-// The shop, with these records, and these weights for Popup, which is in two categories.
-fn shop_with(records: [(Str, Int)], weights: [(Str, Int)] = []) -> SplitReport {
+// Each hierarchy that several tests share has a function that splits any records by any weights,
+// and one for its usual records.
+fn shop(records: [(Str, Int)], weights: [Weight] = []) -> SplitReport {
   members = [
     member("Media", "Department"),
     member("Kids", "Department"),
@@ -35,15 +35,43 @@ fn shop_with(records: [(Str, Int)], weights: [(Str, Int)] = []) -> SplitReport {
     member("Card", "Product", ["Media"]),
   ]
 
-  split(shop_levels, members, records, weights_of("Popup", weights))
+  split(shop_levels, members, records, weights)
 }
 
-// The shop's usual records, with these amounts for Popup.
-fn shop(amounts: [Int], weights: [(Str, Int)] = []) -> SplitReport {
+fn shop_records(popup: [Int] = [13]) -> List<(Str, Int)> {
   var records: List<(Str, Int)> = [("Atlas", 30), ("Kite", 18)]
-  for amount in amounts { records.push(("Popup", amount)) }
+  for amount in popup { records.push(("Popup", amount)) }
   records.extend([("Card", 25), ("Kids", 15)])
-  shop_with(records, weights)
+  records
+}
+
+fn shop_records_in_cents() -> List<(Str, Int)> {
+  [("Atlas", 3020), ("Kite", 1790), ("Popup", 1230), ("Card", 2485), ("Kids", 1510)]
+}
+
+// Popup is the shop's only product with two parents.
+fn shop_weights(books: Int, toys: Int) -> List<Weight> {
+  weights_of("Popup", [("Books", books), ("Toys", toys)])
+}
+
+fn europe(records: [(Str, Int)], weights: [Weight] = []) -> SplitReport {
+  members = [
+    member("Germany", "Country"),
+    member("Austria", "Country"),
+    member("Bavaria", "Province", ["Germany"]),
+    member("Munich", "City", ["Bavaria", "Germany", "Bavaria"]),
+    member("Berlin", "City", ["Germany"]),
+    member("Hamburg", "City", ["Germany"]),
+    member("Border", "City", ["Bavaria", "Austria"]),
+    member("Atlantis", "City"),
+    member("Lemuria", "City"),
+  ]
+
+  split(places, members, records, weights)
+}
+
+fn europe_records() -> List<(Str, Int)> {
+  [("Munich", 50), ("Berlin", 30), ("Hamburg", 5), ("Border", 9), ("Germany", 20), ("Atlantis", 2)]
 }
 
 fn listed(shares: List<Share>?) -> Text {
@@ -55,7 +83,7 @@ fn printed(report: SplitReport, level: Size, unit: Int = 1) -> Text {
 }
 
 test "a member with no weights splits equally" {
-  report = shop([13])
+  report = shop(shop_records())
   expect listed(report.gave("Popup")) == "Books 7; Toys 6"
   expect listed(report.got("Media")) == "Books 37; Card 25"
   expect printed(report, 0) == "Media 62; Kids 39"
@@ -66,16 +94,17 @@ test "a member with no weights splits equally" {
 }
 
 test "a total is split by weight" {
-  report = shop([13], [("Books", 1), ("Toys", 2)])
+  report = shop(shop_records(), shop_weights(1, 2))
   expect listed(report.gave("Popup")) == "Books 4; Toys 9"
   expect report.total("Media") == 59 and report.total("Kids") == 42
   expect printed(report, 0) == "Media 59; Kids 42"
-  expect listed(shop([-13], [("Books", 1), ("Toys", 2)]).gave("Popup")) == "Books -4; Toys -9"
-  expect listed(shop([13], [("Books", 0), ("Toys", 1)]).gave("Popup")) == "Books 0; Toys 13"
+  expect listed(shop(shop_records(popup: [-13]), shop_weights(1, 2)).gave("Popup"))
+    == "Books -4; Toys -9"
+  expect listed(shop(shop_records(), shop_weights(0, 1)).gave("Popup")) == "Books 0; Toys 13"
 }
 
 test "it's the total that's split, and not each record" {
-  expect listed(shop([1, 1, 1, 1]).gave("Popup")) == "Books 2; Toys 2"
+  expect listed(shop(shop_records(popup: [1, 1, 1, 1])).gave("Popup")) == "Books 2; Toys 2"
 }
 
 test "a share is split again, and a tie goes by key and not by position" {
@@ -108,43 +137,14 @@ test "keys are compared by their bytes, and names don't matter" {
   expect report.total(first) == 1 and report.total(second) == 0
 }
 
-fn europe_with(records: [(Str, Int)], weights: [Weight] = []) -> SplitReport {
-  members = [
-    member("Germany", "Country"),
-    member("Austria", "Country"),
-    member("Bavaria", "Province", ["Germany"]),
-    member("Munich", "City", ["Bavaria", "Germany", "Bavaria"]),
-    member("Berlin", "City", ["Germany"]),
-    member("Hamburg", "City", ["Germany"]),
-    member("Border", "City", ["Bavaria", "Austria"]),
-    member("Atlantis", "City"),
-    member("Lemuria", "City"),
-  ]
-
-  split(["Country", "Province", "City"], members, records, weights)
-}
-
-fn map_of_europe(weights: [Weight] = []) -> SplitReport {
-  records = [
-    ("Munich", 50),
-    ("Berlin", 30),
-    ("Hamburg", 5),
-    ("Border", 9),
-    ("Germany", 20),
-    ("Atlantis", 2),
-  ]
-
-  europe_with(records, weights)
-}
-
 test "a link that says nothing new gets no share" {
-  report = map_of_europe()
+  report = europe(europe_records())
   expect listed(report.gave("Munich")) == "Bavaria 50"
   expect listed(report.got("Germany")) == "Bavaria 54; Berlin 30; Hamburg 5"
 }
 
 test "a level has rows for what skips it, what ends above it and what has no parent" {
-  report = map_of_europe()
+  report = europe(europe_records())
   expect printed(report, 0)
     == "Germany 109; Austria 5; (no Country: Atlantis) 2; (no Country: Lemuria) 0"
   expect printed(report, 1)
@@ -161,7 +161,7 @@ test "rows have kinds, keys and names, follow the input's order, and stay when t
     Member { key: "PE", level: "Country", name: "Peru" },
   ]
 
-  report = split(["Country", "Province", "City"], members, [("DE", 5), ("DE", -5)])
+  report = split(places, members, [("DE", 5), ("DE", -5)])
   expect report.rows(1) == [
     Row { kind: :original, key: "BY", label: "Bavaria", amount: 0 },
     Row { kind: :parentless, key: "AT", label: "(no Province: Atlantis)", amount: 0 },
@@ -171,28 +171,32 @@ test "rows have kinds, keys and names, follow the input's order, and stay when t
 }
 
 test "a member with no links has no shares, and an unknown key has no answer" {
-  report = map_of_europe()
+  report = europe(europe_records())
   expect report.gave("Atlantis") == [] and report.got("Atlantis") == []
   expect report.total("Lemuria") == 0
   expect report.total("Mu") is none and report.gave("Mu") is none and report.got("Mu") is none
 }
 
 test "faulty weights are refused, naming the member" {
-  expect shop([13], [("Books", 1)]) fails :missing("Popup", "Toys")
-  expect shop([13], [("Books", 0), ("Toys", 0)]) fails :all_zero("Popup")
-  expect shop([13], [("Books", -1), ("Toys", 2)]) fails :out_of_range("Popup", "Books")
-  expect shop([13], [("Books", 1), ("Toys", 1_000_000_001)]) fails :out_of_range("Popup", "Toys")
+  records = shop_records()
+  just_books = weights_of("Popup", [("Books", 1)])
+  expect shop(records, just_books) fails :missing("Popup", "Toys")
+  expect shop(records, shop_weights(0, 0)) fails :all_zero("Popup")
+  expect shop(records, shop_weights(-1, 2)) fails :out_of_range("Popup", "Books")
+  expect shop(records, shop_weights(1, 1_000_000_001)) fails :out_of_range("Popup", "Toys")
 
-  both = [("Books", 1), ("Toys", 2)]
-  expect shop([13], both + [("Books", 1)]) fails :given_twice("Popup", "Books")
-  expect shop([13], both + [("Media", 1)]) fails :link_does_not_count("Popup", "Media")
+  both = shop_weights(1, 2)
+  media = weights_of("Popup", [("Media", 1)])
+  expect shop(records, both + just_books) fails :given_twice("Popup", "Books")
+  expect shop(records, both + media) fails :link_does_not_count("Popup", "Media")
 
   munich = weights_of("Munich", [("Bavaria", 1), ("Germany", 1)])
-  expect map_of_europe(munich) fails :link_does_not_count("Munich", "Germany")
+  expect europe(europe_records(), munich) fails :link_does_not_count("Munich", "Germany")
 }
 
 test "a total that's too large for an Int is split exactly" {
-  report = shop([9223372036854775807; 3], [("Books", 1_000_000_000), ("Toys", 999_999_999)])
+  report =
+    shop(shop_records(popup: [9223372036854775807; 3]), shop_weights(1_000_000_000, 999_999_999))
   expect report.total("Popup") == i128.parse("27670116110564327421")
   expect listed(report.gave("Popup")) == "Books 13835058062199692742; Toys 13835058048364634679"
 }
@@ -225,20 +229,15 @@ test "a level that's out of range, or the wrong number of amounts, panics" {
   ) fails tasks.StopReport { .. }
 }
 
-fn shop_in_cents() -> SplitReport {
-  records = [("Atlas", 3020), ("Kite", 1790), ("Popup", 1230), ("Card", 2485), ("Kids", 1510)]
-  shop_with(records, [("Books", 1), ("Toys", 2)])
-}
-
 test "one report has a grand total in any unit" {
-  report = shop_in_cents()
+  report = shop(shop_records_in_cents(), shop_weights(1, 2))
   expect report.grand_total(100) == 100 and report.grand_total(100_000) == 0
   expect report.grand_total(1) == 10035 and report.grand_total() == 10035
   expect split([], [], []).grand_total(100) == 0
 }
 
 test "rows can be shown in dollars, while totals and shares stay in cents" {
-  report = shop_in_cents()
+  report = shop(shop_records_in_cents(), shop_weights(1, 2))
   expect printed(report, 0, 100) == "Media 59; Kids 41"
   expect printed(report, 1, 100)
     == "Books 34; Toys 26; (no Category, in Media) 25; (unspecified Category: Kids) 15"
@@ -248,7 +247,7 @@ test "rows can be shown in dollars, while totals and shares stay in cents" {
 }
 
 test "a unit of 1 changes nothing, and rows that come to 0 stay" {
-  report = shop_in_cents()
+  report = shop(shop_records_in_cents(), shop_weights(1, 2))
   level = each(0..3)
   expect printed(report, 0, 1) == "Media 5915; Kids 4120"
   expect report.rows(level, 1) == report.rows(level)
@@ -256,7 +255,7 @@ test "a unit of 1 changes nothing, and rows that come to 0 stay" {
 }
 
 test "every kind of row can be shown in thousands" {
-  report = europe_with([
+  report = europe([
     ("Munich", 50200),
     ("Berlin", 29900),
     ("Hamburg", 5000),
@@ -282,14 +281,14 @@ fn expect_only_atlas(report: SplitReport, unit: Int, shown: Int) {
 test "an amount goes to the nearest unit, and a half goes away from 0" {
   (amounts, shown): (List<Int>, Int) =
     each(([249], 2), ([250], 3), ([-249], -2), ([-250], -3), ([40, 40, 40, 40], 2))
-  report = shop_with(amounts.map(amount => ("Atlas", amount)))
+  report = shop(amounts.map(amount => ("Atlas", amount)))
   expect report.grand_total(100) == shown
   expect_only_atlas(report, 100, shown)
 }
 
 test "a total that's too large for an Int can be shown in any unit" {
   (unit, shown) = each((1000, 27670116110564327), (9223372036854775807, 3))
-  report = shop_with([("Atlas", 9223372036854775807); 3])
+  report = shop([("Atlas", 9223372036854775807); 3])
   expect report.grand_total(unit) == shown
   expect_only_atlas(report, unit, shown)
 }
@@ -298,7 +297,7 @@ test "a unit below 1 panics" {
   sim.allow_panics(1)
   unit = each(0, -100, Int.min_value())
   is_total = each(true, false)
-  report = shop_in_cents()
+  report = shop(shop_records_in_cents(), shop_weights(1, 2))
   expect tasks.isolated(() => if is_total {
     report.grand_total(unit)
   } else {
@@ -331,7 +330,7 @@ test "of rows that were equally close, the first key moves, whatever its positio
   expect in_hundreds([("b", 40), ("a", 40), ("c", 40)]) == [0, 1, 0]
   expect in_hundreds([("b", -40), ("a", -40), ("c", -40)]) == [0, -1, 0]
   expect in_hundreds([("a", 50), ("Z", 50)]) == [1, 0]
-  expect printed(shop_with([("Media", 40), ("Card", 40)]), 1, 100)
+  expect printed(shop([("Media", 40), ("Card", 40)]), 1, 100)
     == "Books 0; Toys 0; (no Category, in Media) 1; (unspecified Category: Media) 0"
 }
 
@@ -358,8 +357,12 @@ test "with hundreds of parents it takes a factor of 1,000,000, as README.md advi
   }
 }
 
-// Card sold 1,000, and is in Toys and directly in Media.
-fn card_with(toys_weights: [(Str, Int)]) -> SplitReport {
+test "a new link can move money, even with a weight of 0" {
+  (toys_weights, expected): (List<(Str, Int)>, Str) = each(
+    ([("Kids", 1)], "Media 500; Kids 500"),
+    ([("Kids", 1), ("Media", 0)], "Media 0; Kids 1000"),
+  )
+
   members = [
     member("Media", "Department"),
     member("Kids", "Department"),
@@ -367,12 +370,8 @@ fn card_with(toys_weights: [(Str, Int)]) -> SplitReport {
     member("Card", "Product", ["Toys", "Media"]),
   ]
 
-  split(shop_levels, members, [("Card", 1000)], weights_of("Toys", toys_weights))
-}
-
-test "a new link can move money, even with a weight of 0" {
-  expect printed(card_with([("Kids", 1)]), 0) == "Media 500; Kids 500"
-  expect printed(card_with([("Kids", 1), ("Media", 0)]), 0) == "Media 0; Kids 1000"
+  report = split(shop_levels, members, [("Card", 1000)], weights_of("Toys", toys_weights))
+  expect printed(report, 0) == expected
 }
 
 test "a category with no department takes its share, but not in the evened-out totals" {
