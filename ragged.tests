@@ -1,6 +1,6 @@
 import sim
 import tasks
-import ./helpers { member, places }
+import ./helpers { member, places, retail }
 
 fn ids(indexes: [Size]) -> List<Id> { indexes.map(index => Id { index }) }
 
@@ -34,6 +34,15 @@ test "a record against an unknown member is refused" {
     1,
     "Lima",
   )
+}
+
+test "of several problems, the first kind is reported" {
+  levels: List<Text> = ["Country", "City"]
+  members = [member("Lima", "City", ["Chile"]), member("Kent", "County"), member("Lima", "City")]
+  expect even_out(levels + ["City"], members, ["Oslo"]) fails :duplicate_level("City")
+  expect even_out(levels, members, ["Oslo"]) fails :duplicate_member("Lima")
+  expect even_out(levels, members[..2], ["Oslo"]) fails :unknown_level("Kent", "County")
+  expect even_out(levels, members[..1], ["Oslo"]) fails :unknown_parent("Lima", "Chile")
 }
 
 test "a hierarchy may be empty, or have just one level" {
@@ -107,6 +116,44 @@ test "parents at different levels can be told apart again" {
   dimension = even_out(places, members, ["Büsingen"])
   expect dimension.labels(0) == ["Germany + Switzerland", "Baden + Switzerland", "Büsingen"]
   expect dimension.originals(0) == [["Germany", "Switzerland"], ["Baden"], ["Büsingen"]]
+}
+
+test "a combined member stands for just the parts at its level, and a gap above it for none" {
+  members = [
+    member("Anvil", "Product", ["Acme", "Zenith", "West"]),
+    member("Zenith", "Brand", ["East"]),
+    member("Acme", "Brand"),
+    member("West", "Region"),
+    member("East", "Region"),
+  ]
+
+  dimension = even_out(retail, members, ["Anvil"])
+  expect dimension.member_count() == 16 and dimension.path(0) == ids([5, 6, 7, 0])
+  expect dimension.labels(0)
+    == ["West + East", "(no Store: Zenith + Acme + West)", "Zenith + Acme + West", "Anvil"]
+  expect dimension.originals(0) == [["West", "East"], [], ["Zenith", "Acme"], ["Anvil"]]
+  expect ids([6, 7, 0]).map(id => dimension.ancestors(id))
+    == [["West", "East"], ["West", "East"], ["Zenith", "Acme", "West", "East"]]
+}
+
+test "links that say nothing new lead to the same combined member" {
+  members = [
+    member("East", "Region"),
+    member("Mall", "Store", ["East"]),
+    member("Acme", "Brand", ["Mall"]),
+    member("Zenith", "Brand", ["Mall"]),
+    member("Anvil", "Product", ["East", "Zenith", "Mall", "Acme", "Zenith"]),
+    member("Rope", "Product", ["Acme", "Zenith"]),
+  ]
+
+  dimension = even_out(retail, members, ["Anvil", "Rope"])
+  expect dimension.member_count() == 9
+  expect dimension.path(0) == ids([0, 1, 6, 4]) and dimension.path(1) == ids([0, 1, 6, 5])
+  expect dimension.labels(0) == ["East", "Mall", "Acme + Zenith", "Anvil"]
+
+  filler = Id { index: 7 }
+  expect dimension.origin(filler) == :filler_below("Acme") and dimension.stands_for(filler) == []
+  expect dimension.ancestors(filler) == ["East", "Mall", "Acme"]
 }
 
 test "an original member isn't confused with a new one that has the same label" {

@@ -1,9 +1,9 @@
 // Examples of the split report, as a user of the package would see it.
 
-import ragged { Member, Row, Share, SplitReport, Weight, even_out }
+import ragged { Dimension, Member, Row, Share, SplitReport, Weight, even_out }
 import sim
 import tasks
-import ../helpers { member, places }
+import ../helpers { member, places, retail }
 
 const shop_levels: [Text] = ["Department", "Category", "Product"]
 
@@ -194,6 +194,49 @@ test "faulty weights are refused, naming the member" {
   expect europe(europe_records(), munich) fails :link_does_not_count("Munich", "Germany")
 }
 
+// The hierarchy and the records of README.md's split example.
+fn readme_example() -> Dimension {
+  members = [
+    member("Media", "Department"),
+    member("Kids", "Department"),
+    member("Books", "Category", ["Media"]),
+    member("Toys", "Category", ["Kids"]),
+    member("Popup", "Product", ["Books", "Toys"]),
+    member("Card", "Product", ["Media"]),
+  ]
+
+  even_out(shop_levels, members, ["Popup", "Card", "Kids"])
+}
+
+test "each weight is checked in turn, and then each member's weights together" {
+  dimension = readme_example()
+  zero = weights_of("Books", [("Media", 0)])
+  incomplete = weights_of("Popup", [("Books", 1)])
+  unlinked = weights_of("Card", [("Kids", -1)])
+  amounts = [13, 25, 15]
+  expect dimension.split(amounts, zero + incomplete + unlinked) fails :link_does_not_count(
+    "Card",
+    "Kids",
+  )
+  expect dimension.split(amounts, incomplete + zero) fails :all_zero("Books")
+}
+
+test "splitting again changes neither the Dimension nor an earlier report, even if it's refused" {
+  dimension = readme_example()
+  amounts = [13, 25, 15]
+  first = dimension.split(amounts, shop_weights(1, 2))
+  expect dimension.split(amounts, weights_of("Popup", [("Books", 1)])) fails :missing(
+    "Popup",
+    "Toys",
+  )
+  last = dimension.split(amounts, shop_weights(3, 1))
+
+  expect printed(first, 0) == "Media 29; Kids 24" and printed(last, 0) == "Media 35; Kids 18"
+  expect first.levels() == shop_levels and last.levels() == shop_levels
+  expect dimension.totals(0, amounts).map((id, total) => "{dimension.label(id)} {total}")
+    == ["Media 25", "Kids 15", "Media + Kids 13"]
+}
+
 test "a total that's too large for an Int is split exactly" {
   report =
     shop(shop_records(popup: [9223372036854775807; 3]), shop_weights(1_000_000_000, 999_999_999))
@@ -213,6 +256,21 @@ test "forty levels of shared members don't multiply the work" {
   report = split(levels, members, [("a39", 101)])
   expect report.total("a0") == 51 and report.total("b0") == 50
   expect printed(report, 0) == "a0 51; b0 50"
+}
+
+test "keys and level names may be empty, and aren't trimmed or folded" {
+  members = [
+    member("", ""),
+    member("a", "Item", [""]),
+    member("A", "Item"),
+    member("a ", "Item", [""]),
+  ]
+
+  dimension = even_out(["", "Item"], members, ["a", "A", "a ", ""])
+  report = dimension.split([1, 2, 4, 8])
+  expect dimension.member_count() == 6
+  expect printed(report, 0) == " 13; (no : A) 2"
+  expect printed(report, 1) == "a 1; A 2; a  4; (unspecified Item: ) 8"
 }
 
 test "a hierarchy may be empty" {
@@ -332,6 +390,29 @@ test "of rows that were equally close, the first key moves, whatever its positio
   expect in_hundreds([("a", 50), ("Z", 50)]) == [1, 0]
   expect printed(shop([("Media", 40), ("Card", 40)]), 1, 100)
     == "Books 0; Toys 0; (no Category, in Media) 1; (unspecified Category: Media) 0"
+}
+
+test "each level is rounded by itself, to the same grand total" {
+  members = [
+    member("East", "Region"),
+    member("Mall", "Store", ["East"]),
+    member("Acme", "Brand"),
+    member("Anvil", "Product", ["East"]),
+    member("Rope", "Product", ["Mall", "Acme"]),
+  ]
+
+  report = split(retail, members, [("Anvil", 140), ("Rope", 281), ("Mall", 30)])
+  expect report.grand_total(100) == 5
+  expect printed(report, 0) == "East 310; (no Region: Acme) 141"
+  expect printed(report, 0, 100) == "East 3; (no Region: Acme) 2"
+  expect printed(report, 1) == "Mall 170; (no Store, in East) 140; (no Store: Acme) 141"
+  expect printed(report, 1, 100) == "Mall 2; (no Store, in East) 1; (no Store: Acme) 2"
+  expect printed(report, 2)
+    == "Acme 141; (no Brand, in East) 140; (no Brand, in Mall) 140; (unspecified Brand: Mall) 30"
+  expect printed(report, 2, 100)
+    == "Acme 2; (no Brand, in East) 2; (no Brand, in Mall) 1; (unspecified Brand: Mall) 0"
+  expect printed(report, 3) == "Anvil 140; Rope 281; (unspecified Product: Mall) 30"
+  expect printed(report, 3, 100) == "Anvil 2; Rope 3; (unspecified Product: Mall) 0"
 }
 
 test "multiplying small amounts by 1,000, as README.md advises, evens out the ties" {
