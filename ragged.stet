@@ -14,7 +14,7 @@ import ./hierarchy { Hierarchy, is_well_formed }
 import ./node { agree, has_part }
 import ./report { report_on }
 import ./tree { Tree, above_goes_by_parents }
-import ./twins { are_alike }
+import ./proofs/twins { are_alike }
 import ./weights { are_valid, are_weighed, weigh_links }
 
 pub type Member = hierarchy.Member

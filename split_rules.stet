@@ -4,11 +4,11 @@ part of proved
 
 import ./flow { Transfer, a_member_gives_all_it_has, amount_against }
 import ./ragged { Row, Share, SplitReport, Weight }
-import ./reordering {
+import ./proofs/reordering {
   carry_over, start_alike, the_same_weights_give_the_same_links, twins_come_out_alike,
 }
 import ./shares { extra, fraction, is_fair, magnitude, shares_are_fair }
-import ./twins { are_alike, twin }
+import ./proofs/twins { are_alike, twin }
 import ./units { are_among_rows, is_like, rounded, the_same_rows_show_the_same }
 import ./weights { a_link_has_one_weight, is_link, weight_of }
 

@@ -171,16 +171,6 @@ pub spec fn Tree.above(self, last: Size, level: Int) -> Size {
   }
 }
 
-pub proof fn above_goes_by_parents(tree: Tree, last: Size, level: Int) {
-  require last < tree.nodes.size, 1 <= level <= tree.nodes[last].level
-  decreases tree.nodes[last].level
-  claim tree.nodes[tree.above(last, level)].parent == tree.above(last, level - 1)
-
-  if tree.nodes[last].level > level and tree.nodes[last].parent is some(parent) {
-    above_goes_by_parents(tree, parent, level)
-  }
-}
-
 // Returns the nodes on the way from the top to `last`.
 pub fn Tree.path_to(self, last: Size) -> List<Size> {
   proved require last < @nodes.size

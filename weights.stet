@@ -1,5 +1,7 @@
 // Checks the caller's weights, and gives one to every link that counts.
 
+part proofs/weights
+
 import ./ancestry { Ancestry, are_direct, is_ascending, link_counts }
 import ./hierarchy { Hierarchy }
 import ./shares { Ratio, max_weight }
@@ -299,15 +301,4 @@ pub spec fn are_weighed(hierarchy: Hierarchy, weights: [Weight], links: [List<Li
 // The weight that the caller gave a link, or else 1.
 pub spec fn weight_of(weights: [Weight], member: Str, parent: Str) -> Int {
   weights.first_where(given => given.is_for(member, parent))?.weight else 1
-}
-
-pub proof fn a_link_has_one_weight(
-  hierarchy: Hierarchy,
-  weights: [Weight],
-  member: Str,
-  parent: Str,
-  weight: Int,
-) {
-  require are_valid(hierarchy, weights), is_weight_of(weights, member, parent, weight)
-  claim weight == weight_of(weights, member, parent)
 }

@@ -7,7 +7,7 @@ import ../node {
   should_meet,
 }
 import ../tree { a_path_suits_its_member, an_early_end_is_filled, paths_meet_in_one_node }
-import ../twins {
+import ./twins {
   twin, twins_have_the_same_ancestors, twins_have_the_same_parts, twins_skip_the_same_levels,
 }
 

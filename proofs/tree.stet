@@ -5,6 +5,16 @@ part of tree
 import ../ancestry { belonging_is_transitive, is_in_lineage }
 import ../node { first_child, parts_give_the_lineage, reaches, should_meet }
 
+pub proof fn above_goes_by_parents(tree: Tree, last: Size, level: Int) {
+  require last < tree.nodes.size, 1 <= level <= tree.nodes[last].level
+  decreases tree.nodes[last].level
+  claim tree.nodes[tree.above(last, level)].parent == tree.above(last, level - 1)
+
+  if tree.nodes[last].level > level and tree.nodes[last].parent is some(parent) {
+    above_goes_by_parents(tree, parent, level)
+  }
+}
+
 // With just one part, it would stand for the same thing as that original member does.
 proof fn a_combined_node_has_two_parts(tree: Tree, id: Size) {
   require id < tree.nodes.size, tree.nodes[id].kind is :combined

@@ -1,12 +1,12 @@
 // Shows that a split comes out the same for two hierarchies that have the same members, links,
-// records and weights, in any order. Only proofs use this.
+// records and weights, in any order.
 
-import ./ancestry { belongs_to, link_counts }
-import ./flow { Flow, Transfer, all_shares_come_from_below, are_apart, level_of, net_from_below }
-import ./hierarchy { Hierarchy }
-import ./shares { a_division_is_unique }
+import ../ancestry { belongs_to, link_counts }
+import ../flow { Flow, Transfer, all_shares_come_from_below, are_apart, level_of, net_from_below }
+import ../hierarchy { Hierarchy }
+import ../shares { a_division_is_unique }
 import ./twins { are_alike, twin, twins_have_the_same_ancestors }
-import ./weights {
+import ../weights {
   Link, Weight, are_links_of, are_valid, are_weighed, a_link_has_one_weight, is_weight_of,
 }
 

@@ -1,9 +1,9 @@
 // Compares two hierarchies that have the same members and links, in any order. A member's *twin* is
-// the one that has its key in the other hierarchy. Only proofs use this.
+// the one that has its key in the other hierarchy.
 
-import ./ancestry { belongs_to, is_in_lineage }
-import ./hierarchy { Hierarchy }
-import ./node { has_part, is_part, next_reached, reaches }
+import ../ancestry { belongs_to, is_in_lineage }
+import ../hierarchy { Hierarchy }
+import ../node { has_part, is_part, next_reached, reaches }
 
 pub spec fn twin(first: Hierarchy, second: Hierarchy, member: Int) -> Size {
   require 0 <= member < first.members.size
