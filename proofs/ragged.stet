@@ -1,4 +1,4 @@
-// Lemmas that proved.stet uses, which need to see inside a Dimension.
+// Lemmas that claims/even_out_rules.stet uses, which need to see inside a Dimension.
 
 part of ragged
 

@@ -1,4 +1,4 @@
-// Lemmas that split_rules.stet uses.
+// Lemmas that claims/split_rules.stet uses.
 
 part of proved
 

@@ -2,15 +2,15 @@
 
 part of proved
 
-import ./flow { Transfer, a_member_gives_all_it_has, amount_against }
-import ./ragged { Row, Share, SplitReport, Weight }
-import ./proofs/reordering {
+import ../flow { Transfer, a_member_gives_all_it_has, amount_against }
+import ../ragged { Row, Share, SplitReport, Weight }
+import ../proofs/reordering {
   carry_over, start_alike, the_same_weights_give_the_same_links, twins_come_out_alike,
 }
-import ./shares { extra, fraction, is_fair, magnitude, shares_are_fair }
-import ./proofs/twins { are_alike, twin }
-import ./units { are_among_rows, is_like, rounded, the_same_rows_show_the_same }
-import ./weights { a_link_has_one_weight, is_link, weight_of }
+import ../shares { extra, fraction, is_fair, magnitude, shares_are_fair }
+import ../proofs/twins { are_alike, twin }
+import ../units { are_among_rows, is_like, rounded, the_same_rows_show_the_same }
+import ../weights { a_link_has_one_weight, is_link, weight_of }
 
 // Each record's key, with its amount.
 spec fn paired(records: [Text], amounts: [Int]) -> [(Text, Int)] {
