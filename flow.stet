@@ -104,7 +104,7 @@ fn Flow.settle(edit self, member: Size, links: [Link]) {
 pub fn Flow.got_from_below(self, member: Size, level: Size) -> i128? {
   proved require member < @got.size
   claim (result is not none)
-    == any transfer in @got[member] { level_of(@hierarchy, transfer.other) > level }
+    == any transfer in @got[member] { member_level(@hierarchy, transfer.other) > level }
   claim (result else 0) == net_from_below(@hierarchy, @got[member], level)
   claim magnitude(result else 0) <= gross(@got[member])
 
@@ -186,14 +186,14 @@ spec fn gross(transfers: [Transfer]) -> Int {
 
 // The sum of the transfers whose other end is below `level`.
 pub spec fn net_from_below(hierarchy: Hierarchy, transfers: [Transfer], level: Int) -> Int {
-  transfers.sum(transfer => if level_of(hierarchy, transfer.other) > level {
+  transfers.sum(transfer => if member_level(hierarchy, transfer.other) > level {
     transfer.amount
   } else {
     0
   })
 }
 
-pub spec fn level_of(hierarchy: Hierarchy, member: Int) -> Int {
+pub spec fn member_level(hierarchy: Hierarchy, member: Int) -> Int {
   if 0 <= member < hierarchy.members.size { hierarchy.members[member].level } else { -1 }
 }
 
@@ -221,7 +221,7 @@ pub spec fn are_mirrored(
   (every child, transfers in gave {
     are_apart(transfers) and every transfer in transfers {
       transfer.other < got.size
-        and level_of(hierarchy, transfer.other) < level_of(hierarchy, child)
+        and member_level(hierarchy, transfer.other) < member_level(hierarchy, child)
         and any back in got[transfer.other] {
           back.other == child and back.amount == transfer.amount
         }
@@ -230,7 +230,7 @@ pub spec fn are_mirrored(
     and every parent, transfers in got {
       are_apart(transfers) and every transfer in transfers {
         transfer.other < gave.size
-          and level_of(hierarchy, transfer.other) > level_of(hierarchy, parent)
+          and member_level(hierarchy, transfer.other) > member_level(hierarchy, parent)
           and any back in gave[transfer.other] {
             back.other == parent and back.amount == transfer.amount
           }

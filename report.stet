@@ -1,7 +1,7 @@
 // The split report, which is on the original members and still adds up.
 
 import ./flow {
-  Flow, Transfer, all_shares_come_from_below, are_apart, every_level_shows_everything, level_of,
+  Flow, Transfer, all_shares_come_from_below, are_apart, every_level_shows_everything, member_level,
   net, net_from_below,
 }
 import ./shares { magnitude }
@@ -46,7 +46,7 @@ pub fn SplitReport.levels(self) -> [Text] { @flow.hierarchy.levels }
 pub fn SplitReport.rows(self, level: Size, unit: Int = 1) -> List<Row> {
   require level < @levels().size, unit >= 1
   claim never panics
-  claim result.sum(row => row.amount) == rounded(@recorded(), unit)
+  claim result.sum(row => row.amount) == rounded(@sum_of_records(), unit)
   spec exact = @exact_rows(level)
   claim if unit == 1 { result == exact }
   claim are_shown_in(unit, exact, result)
@@ -60,7 +60,7 @@ pub fn SplitReport.rows(self, level: Size, unit: Int = 1) -> List<Row> {
 fn SplitReport.exact_rows(self, level: Size) -> List<Row> {
   proved require level < @flow.hierarchy.levels.size
   claim never panics
-  claim result.sum(row => row.amount) == @recorded()
+  claim result.sum(row => row.amount) == @sum_of_records()
   claim are_listed_once(result) and every row in result { @is_row(level, row) }
   claim every member, entry in @flow.hierarchy.members {
     every kind: RowKind {
@@ -121,8 +121,8 @@ fn SplitReport.exact_rows(self, level: Size) -> List<Row> {
 pub fn SplitReport.grand_total(self, unit: Int = 1) -> i128 {
   require unit >= 1
   claim never panics
-  claim result == rounded(@recorded(), unit)
-  claim if unit == 1 { result == @recorded() }
+  claim result == rounded(@sum_of_records(), unit)
+  claim if unit == 1 { result == @sum_of_records() }
 
   nearest(@flow.grand_total(), unit)
 }
@@ -192,7 +192,7 @@ fn SplitReport.shares(self, transfers: [Transfer]) -> List<Share> {
 internal spec fn SplitReport.numbers(self) -> Flow { @flow }
 
 // The sum of all the records' amounts.
-internal spec fn SplitReport.recorded(self) -> Int { @flow.own.sum(amount => amount else 0) }
+internal spec fn SplitReport.sum_of_records(self) -> Int { @flow.own.sum(amount => amount else 0) }
 
 // The level should have a row of this kind for this member.
 pub spec fn SplitReport.has_row(self, level: Int, kind: RowKind, member: Size) -> Bool {
@@ -201,8 +201,9 @@ pub spec fn SplitReport.has_row(self, level: Int, kind: RowKind, member: Size) -
   entry = @flow.hierarchy.members[member]
   match kind {
     :original => entry.level == level
-    :skipping => entry.level < level
-      and any transfer in @flow.got[member] { level_of(@flow.hierarchy, transfer.other) > level }
+    :skipping => entry.level < level and any transfer in @flow.got[member] {
+      member_level(@flow.hierarchy, transfer.other) > level
+    }
     :unspecified => entry.level < level and @flow.own[member] is not none
     :parentless => entry.level > level and entry.parents.is_empty()
   }

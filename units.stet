@@ -31,7 +31,7 @@ pub fn round_rows(edit rows: [Row], total: i128, unit: Int) {
   for at, edit row in rows {
     invariant rows.size == exact.size
     invariant every i, given in exact {
-      is_like(rows[i], given)
+      are_same_row(rows[i], given)
         and rows[i].amount == if i < at { rounded(given.amount, unit) } else { given.amount }
     }
 
@@ -57,7 +57,7 @@ pub fn round_rows(edit rows: [Row], total: i128, unit: Int) {
   for rank in 0..shortfall.abs() {
     invariant rows.size == exact.size and rows.sum(row => row.amount) == nearest_sum + step * rank
     invariant every i, at in order {
-      is_like(rows[at], exact[at])
+      are_same_row(rows[at], exact[at])
         and rows[at].amount == rounded(exact[at].amount, unit) + if i < rank { step } else { 0 }
     }
 
@@ -161,11 +161,11 @@ pub spec fn are_shown_in(unit: Int, exact: [Row], shown: [Row]) -> Bool {
   require unit >= 1
 
   shown.size == exact.size and every at, row in exact {
-    is_like(shown[at], row) and shown[at].amount == shown_amount(exact, unit, row)
+    are_same_row(shown[at], row) and shown[at].amount == shown_amount(exact, unit, row)
   }
 }
 
-pub spec fn is_like(a: Row, b: Row) -> Bool {
+pub spec fn are_same_row(a: Row, b: Row) -> Bool {
   a.kind == b.kind and a.key == b.key and a.label == b.label
 }
 

@@ -152,12 +152,17 @@ pub proof fn a_placeholder_names_its_member(
   claim if above == :filler_below(key) { below == above }
 }
 
-// A record goes through a placeholder exactly where it had no ancestor.
-pub proof fn placeholders_are_marked(dimension: Dimension, record: Size, level: Size) {
+// A record goes through a placeholder exactly where it had no member or ancestor.
+pub proof fn a_placeholder_means_no_ancestor(dimension: Dimension, record: Size, level: Size) {
   require record < dimension.record_count(), level < dimension.levels().size
 
   spec id = dimension.member_of(record, level)
-  claim dimension.is_placeholder(id) == dimension.stands_for(id).is_empty()
+  claim dimension.is_placeholder(id)
+    == every key: Text { not dimension.had_ancestor(record, level, key) }
+
+  if dimension.stands_for(id).first() is some(key) {
+    ancestors_are_recoverable(dimension, record, level, key)
+  }
 }
 
 // A filler only has a sibling if it's there to hold records, so none is needless.

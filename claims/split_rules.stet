@@ -9,7 +9,7 @@ import ../proofs/reordering {
 }
 import ../shares { extra, fraction, is_fair, magnitude, shares_are_fair }
 import ../proofs/twins { are_alike, twin }
-import ../units { are_among_rows, is_like, rounded, the_same_rows_show_the_same }
+import ../units { are_among_rows, are_same_row, rounded, the_same_rows_show_the_same }
 import ../weights { a_link_has_one_weight, is_link, weight_of }
 
 // Each record's key, with its amount.
@@ -158,7 +158,7 @@ pub proof fn a_unit_changes_only_the_amounts(report: SplitReport, level: Size, u
   require level < report.numbers().hierarchy.levels.size, unit >= 1
   claim if report.rows(level) returns exact and report.rows(level, unit) returns shown {
     shown.size == exact.size and every at, row in shown {
-      is_like(row, exact[at]) and magnitude(row.amount * unit - exact[at].amount) < unit
+      are_same_row(row, exact[at]) and magnitude(row.amount * unit - exact[at].amount) < unit
     }
   }
 

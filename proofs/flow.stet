@@ -16,7 +16,7 @@ pub proof fn all_shares_come_from_below(flow: Flow, member: Size, level: Int) {
   require member < flow.got.size
 
   spec got = flow.got[member]
-  claim if level <= level_of(flow.hierarchy, member) {
+  claim if level <= member_level(flow.hierarchy, member) {
     net_from_below(flow.hierarchy, got, level) == net(got)
   }
 }
@@ -29,7 +29,7 @@ proof fn passing_up_keeps_the_mirror(
 ) {
   require member < flow.gave.size, flow.gave[member].is_empty(), are_apart(gave)
   require every transfer in gave {
-    level_of(flow.hierarchy, transfer.other) < level_of(flow.hierarchy, member)
+    member_level(flow.hierarchy, transfer.other) < member_level(flow.hierarchy, member)
   }
 
   require is_passed_up(member, gave, flow.got, got)
@@ -172,7 +172,7 @@ proof fn passing_up_adds_nothing(
 // What a member's rows at `level` add up to.
 pub spec fn Flow.shown_at(self, level: Int, member: Int) -> Int {
   if member < 0 or member >= @totals.size { return 0 }
-  if level_of(@hierarchy, member) <= level {
+  if member_level(@hierarchy, member) <= level {
     (@own[member] else 0) + net_from_below(@hierarchy, @got[member], level)
   } else if @hierarchy.members[member].parents.is_empty() {
     @totals[member]
@@ -187,7 +187,7 @@ proof fn some_link_counts(hierarchy: Hierarchy, member: Size) {
   claim hierarchy.members[member].parents.is_empty()
     or any parent: Size { link_counts(hierarchy, member, parent) }
 
-  if hierarchy.members[member].parents.max_by(parent => level_of(hierarchy, parent))
+  if hierarchy.members[member].parents.max_by(parent => member_level(hierarchy, parent))
       is some(lowest) {
     prove link_counts(hierarchy, member, lowest)
   }
@@ -214,7 +214,7 @@ proof fn both_ends_agree(flow: Flow, child: Size, parent: Size) {
 }
 
 spec fn Flow.given_below(self, level: Int, child: Int) -> Int {
-  if level_of(@hierarchy, child) > level and 0 <= child < @gave.size {
+  if member_level(@hierarchy, child) > level and 0 <= child < @gave.size {
     net(@gave[child])
   } else {
     0
@@ -245,7 +245,7 @@ proof fn what_is_given_is_taken(flow: Flow, level: Size) {
     sum_by_members(
       flow.got[parent],
       members.size,
-      child => level_of(flow.hierarchy, child) > level,
+      child => member_level(flow.hierarchy, child) > level,
       amount => amount,
     )
     prove every child in 0..members.size {
@@ -265,7 +265,7 @@ proof fn what_is_given_is_taken(flow: Flow, level: Size) {
 }
 
 spec fn Flow.passed_from_below(self, level: Int, child: Int, parent: Int) -> Int {
-  if level_of(@hierarchy, child) > level { sum_at(@gave, child, parent) } else { 0 }
+  if member_level(@hierarchy, child) > level { sum_at(@gave, child, parent) } else { 0 }
 }
 
 pub proof fn every_level_shows_everything(flow: Flow, level: Size) {

@@ -2,7 +2,9 @@
 // records and weights, in any order.
 
 import ../ancestry { belongs_to, link_counts }
-import ../flow { Flow, Transfer, all_shares_come_from_below, are_apart, level_of, net_from_below }
+import ../flow {
+  Flow, Transfer, all_shares_come_from_below, are_apart, member_level, net_from_below,
+}
 import ../hierarchy { Hierarchy }
 import ../shares { a_division_is_unique }
 import ./twins { are_alike, twin, twins_have_the_same_ancestors }
