@@ -1,68 +1,9 @@
-// Works out what each member belongs to, directly or not. A member's *lineage* is the member and
-// all of its ancestors.
+// Works out a member's ancestors, by merging the lists of its parents' ancestors.
 
 part proofs/ancestry
 
+import ./claims/lineage { are_most_specific, belongs_to, is_in_lineage, is_most_specific }
 import ./hierarchy { Hierarchy }
-
-// Following links upward from `member` can lead to `other`. A member belongs to itself.
-pub spec fn belongs_to(hierarchy: Hierarchy, member: Int, other: Int) -> Bool {
-  require 0 <= member < hierarchy.members.size
-  decreases hierarchy.members[member].level
-  claim if result and other != member {
-    0 <= other < hierarchy.members.size
-      and hierarchy.members[other].level < hierarchy.members[member].level
-  }
-
-  member == other
-    or any parent in hierarchy.members[member].parents { belongs_to(hierarchy, parent, other) }
-}
-
-// `other` is in the part of a member's lineage that's at `level` or above it.
-pub spec fn is_in_lineage(hierarchy: Hierarchy, member: Size, level: Int, other: Size) -> Bool {
-  member < hierarchy.members.size
-    and belongs_to(hierarchy, member, other)
-    and hierarchy.members[other].level <= level
-}
-
-// `part` is in that part of the lineage, and nothing else there is under it.
-pub spec fn is_most_specific(hierarchy: Hierarchy, member: Size, level: Int, part: Size) -> Bool {
-  is_in_lineage(hierarchy, member, level, part) and every other: Size {
-    if is_in_lineage(hierarchy, member, level, other) and belongs_to(hierarchy, other, part) {
-      other == part
-    }
-  }
-}
-
-// The list has just those parts, in ascending order, so two lists with the same members are equal.
-pub spec fn are_most_specific(
-  hierarchy: Hierarchy,
-  member: Size,
-  level: Int,
-  parts: [Size],
-) -> Bool {
-  is_ascending(parts) and every part: Size {
-    parts.has(part) == is_most_specific(hierarchy, member, level, part)
-  }
-}
-
-// The member lists this parent, and doesn't also reach it by way of another.
-pub spec fn link_counts(hierarchy: Hierarchy, member: Size, parent: Size) -> Bool {
-  member < hierarchy.members.size
-    and hierarchy.members[member].parents.has(parent)
-    and every other in hierarchy.members[member].parents {
-      other == parent or not belongs_to(hierarchy, other, parent)
-    }
-}
-
-// `direct` has each member's parents over the links that count, in ascending order.
-pub spec fn are_direct(hierarchy: Hierarchy, direct: [List<Size>]) -> Bool {
-  every member, parents in direct {
-    is_ascending(parents) and every parent: Size {
-      parents.has(parent) == link_counts(hierarchy, member, parent)
-    }
-  }
-}
 
 // One of a member's ancestors, and the highest level at which its lineage has something under that.
 pub data Ancestor { member: Size, implied_from: Size }
@@ -96,7 +37,7 @@ pub spec fn are_ancestors(hierarchy: Hierarchy, member: Size, ancestors: [Ancest
 }
 
 // Only a parent's ancestors are kept. Most members have no children to inherit them.
-pub type Ancestry { pub readonly hierarchy: Hierarchy, kept: List<List<Ancestor>> }
+pub type Ancestry { pub readonly hierarchy: Hierarchy, pub readonly kept: List<List<Ancestor>> }
   claim @kept.size == @hierarchy.members.size
   claim every member in @hierarchy.members {
     every parent in member.parents { are_ancestors(@hierarchy, parent, @kept[parent]) }
@@ -110,22 +51,6 @@ pub fn Scratch.new(hierarchy: Hierarchy) -> Scratch {
   claim result.implied_from.size == hierarchy.members.size
 
   Scratch { implied_from: List.filled(hierarchy.members.size, none) }
-}
-
-pub spec fn is_ascending(members: [Size]) -> Bool {
-  every j in 0..members.size {
-    every i in 0..j { members[i] < members[j] }
-  }
-}
-
-// Returns the members in ascending order, each once.
-pub fn in_order(members: [Size]) -> List<Size> {
-  claim is_ascending(result) and every member: Size { result.has(member) == members.has(member) }
-  claim if members is [only] { result == [only] }
-
-  var ordered = members.sorted()
-  ordered.dedup()
-  ordered
 }
 
 pub fn Ancestry.new(take hierarchy: Hierarchy) -> Ancestry {
@@ -296,82 +221,4 @@ pub fn Ancestry.most_specific(
   }
 
   parts
-}
-
-// Returns each member's parents over the links that count, in ascending order. A parent that's
-// listed twice is there once, and one that's an ancestor of another parent is left out.
-pub fn Ancestry.direct_parents(self) -> List<List<Size>> {
-  claim result.size == @hierarchy.members.size and are_direct(@hierarchy, result)
-
-  // For each member, the latest one that was found to be under it by way of some other parent.
-  var implied_for = List<Size?>.filled(@hierarchy.members.size, none)
-  var direct = List<List<Size>>()
-  for member, entry in @hierarchy.members {
-    invariant direct.size == member and are_direct(@hierarchy, direct)
-    invariant implied_for.size == @hierarchy.members.size
-    invariant every mark in implied_for {
-      if mark is some(earlier) { earlier < member }
-    }
-
-    parents = in_order(entry.parents)
-    if parents.size > 1 { @mark_ancestors(parents, member, edit implied_for) }
-    prove every parent in parents {
-      (implied_for[parent] != member) == link_counts(@hierarchy, member, parent)
-    }
-
-    counting = parents.filter(parent => implied_for[parent] != member)
-    prove is_ascending(counting)
-    prove every parent: Size {
-      counting.has(parent) == link_counts(@hierarchy, member, parent)
-    }
-
-    direct.push(counting)
-  }
-
-  direct
-}
-
-// Puts `mark` on each member that's above one of `members`.
-fn Ancestry.mark_ancestors(self, members: [Size], mark: Size, edit marks: [Size?]) {
-  proved require marks.size == @hierarchy.members.size
-  proved require every member in members {
-    member < marks.size and are_ancestors(@hierarchy, member, @kept[member])
-  }
-
-  claim every above, after in marks {
-    after
-      == if any member in members { member != above and belongs_to(@hierarchy, member, above) } {
-        mark
-      } else {
-        (old marks)[above]
-      }
-  }
-
-  for at, member in members {
-    invariant every above, after in marks {
-      after
-        == if any i in 0..at {
-          members[i] != above and belongs_to(@hierarchy, members[i], above)
-        } {
-          mark
-        } else {
-          (old marks)[above]
-        }
-    }
-
-    spec before = marks
-    proof ancestors_are_listed(@hierarchy, member, @kept[member])
-    for done, ancestor in @kept[member] {
-      invariant every above, after in marks {
-        after
-          == if any i in 0..done { @kept[member][i].member == above } {
-            mark
-          } else {
-            before[above]
-          }
-      }
-
-      marks[ancestor.member] = mark
-    }
-  }
 }

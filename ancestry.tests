@@ -32,17 +32,3 @@ test "the most specific members leave out their own ancestors" {
   expect istanbul().most_specific(proof_only(0), ancestors_of(0), 1) == [1, 2]
   expect istanbul().most_specific(proof_only(0), ancestors_of(0), 0) == [3, 4]
 }
-
-test "a link that says nothing new doesn't count" {
-  ancestry = Ancestry(Hierarchy(places, [
-    member("Munich", "City", ["Bavaria", "Germany", "Bavaria"]),
-    member("Berlin", "City", ["Germany", "Germany"]),
-    member("Border", "City", ["Austria", "Bavaria"]),
-    member("Enclave", "City", ["Austria", "Germany"]),
-    member("Bavaria", "Province", ["Germany"]),
-    member("Germany", "Country"),
-    member("Austria", "Country"),
-  ]))
-
-  expect ancestry.direct_parents() == [[4], [5], [4, 6], [5, 6], [5], [], []]
-}

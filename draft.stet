@@ -2,8 +2,9 @@
 
 part proofs/draft
 
-import ./ancestry { Ancestry, Scratch, are_most_specific, in_order, is_ascending }
-import ./hierarchy { Hierarchy }
+import ./ancestry { Ancestry, Scratch }
+import ./claims/lineage { are_most_specific }
+import ./hierarchy { Hierarchy, in_order, is_ascending }
 import ./node {
   Node, agree, are_continued, are_distinct, are_listed, are_sound, is_linked, leads_down,
   parents_make_the_nearest_node, parts_decide_what_suits, reaches, suits,

@@ -158,6 +158,22 @@ fn find_parents(
   })
 }
 
+// Returns the members in ascending order, each once.
+pub fn in_order(members: [Size]) -> List<Size> {
+  claim is_ascending(result) and every member: Size { result.has(member) == members.has(member) }
+  claim if members is [only] { result == [only] }
+
+  var ordered = members.sorted()
+  ordered.dedup()
+  ordered
+}
+
+pub spec fn is_ascending(members: [Size]) -> Bool {
+  every j in 0..members.size {
+    every i in 0..j { members[i] < members[j] }
+  }
+}
+
 // No level or key is repeated, every member is at a listed level, and its parents are higher up.
 pub spec fn is_well_formed(levels: [Text], members: [Member]) -> Bool {
   (every j in 0..levels.size {

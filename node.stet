@@ -6,8 +6,8 @@
 
 part proofs/node
 
-import ./ancestry { belongs_to, is_ascending, is_most_specific }
-import ./hierarchy { Hierarchy }
+import ./claims/lineage { belongs_to, is_most_specific }
+import ./hierarchy { Hierarchy, is_ascending }
 
 // A gap is a placeholder above a member, and a filler is one below it.
 pub type Kind = original | combined | gap | filler

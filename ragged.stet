@@ -9,9 +9,10 @@ must terminate
 
 part claims/vocabulary, proofs/ragged
 
-import ./ancestry { Ancestry, belongs_to, is_ascending }
+import ./ancestry { Ancestry }
+import ./claims/lineage { belongs_to }
 import ./flow { Flow }
-import ./hierarchy { Hierarchy, is_well_formed }
+import ./hierarchy { Hierarchy, is_ascending, is_well_formed }
 import ./report { report_on }
 import ./tree { Tree, above_goes_by_parents }
 import ./weights { are_valid, weigh_links }

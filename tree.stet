@@ -2,9 +2,10 @@
 
 part proofs/tree
 
-import ./ancestry { Ancestry, Scratch, belongs_to, is_ascending }
+import ./ancestry { Ancestry, Scratch }
+import ./claims/lineage { belongs_to }
 import ./draft { Draft }
-import ./hierarchy { Hierarchy }
+import ./hierarchy { Hierarchy, is_ascending }
 import ./node {
   Node, agree, are_continued, are_distinct, are_filled_once, are_listed, are_parts_of, are_sound,
   are_unchanged, ends_early, is_linked, is_part, leads_down, next_reached,

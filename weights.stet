@@ -2,8 +2,9 @@
 
 part proofs/weights
 
-import ./ancestry { Ancestry, are_direct, is_ascending, link_counts }
-import ./hierarchy { Hierarchy }
+import ./ancestry { Ancestry }
+import ./hierarchy { Hierarchy, is_ascending }
+import ./links { are_links_that_count, find_links_that_count, link_counts }
 import ./shares { Ratio, max_weight }
 
 // Says how much of a member's total goes to one of its parents, compared with its other parents.
@@ -43,10 +44,10 @@ pub fn weigh_links(ancestry: Ancestry, weights: [Weight]) -> List<List<Link>> fa
   claim if fails WeightProblem(problem) { problem.is_true_of(ancestry.hierarchy, weights) }
 
   hierarchy = ancestry.hierarchy
-  direct = ancestry.direct_parents()
-  given = index_weights(hierarchy, direct, weights)
+  counted = find_links_that_count(ancestry)
+  given = index_weights(hierarchy, counted, weights)
   var links = List<List<Link>>()
-  for member, parents in direct {
+  for member, parents in counted {
     invariant links.size == member
     invariant every done, weighed in links {
       are_links_of(hierarchy, done, weighed)
@@ -63,10 +64,10 @@ pub fn weigh_links(ancestry: Ancestry, weights: [Weight]) -> List<List<Link>> fa
 // Returns the weights by the positions of their member and parent.
 fn index_weights(
   hierarchy: Hierarchy,
-  direct: [List<Size>],
+  counted: [List<Size>],
   weights: [Weight],
 ) -> Map<(Size, Size), Ratio> fails WeightProblem {
-  proved require direct.size == hierarchy.members.size and are_direct(hierarchy, direct)
+  proved require counted.size == hierarchy.members.size and are_links_that_count(hierarchy, counted)
   claim if succeeds {
     are_usable(hierarchy, weights) and is_index(hierarchy, weights, result)
   }
@@ -79,7 +80,7 @@ fn index_weights(
   for at, weight in weights {
     invariant are_usable(hierarchy, weights[..at]) and is_index(hierarchy, weights[..at], given)
 
-    link = find_link(hierarchy, direct, weight)
+    link = find_link(hierarchy, counted, weight)
       else fail :link_does_not_count(weight.member, weight.parent)
     ratio = Ratio.of(weight.weight) else fail :out_of_range(weight.member, weight.parent)
     if given.put(link, ratio) is not none { fail :given_twice(weight.member, weight.parent) }
@@ -89,8 +90,8 @@ fn index_weights(
 }
 
 // Returns the positions of a weight's member and parent, if the link between them counts.
-fn find_link(hierarchy: Hierarchy, direct: [List<Size>], weight: Weight) -> (Size, Size)? {
-  proved require direct.size == hierarchy.members.size and are_direct(hierarchy, direct)
+fn find_link(hierarchy: Hierarchy, counted: [List<Size>], weight: Weight) -> (Size, Size)? {
+  proved require counted.size == hierarchy.members.size and are_links_that_count(hierarchy, counted)
   claim (result is not none) == is_link(hierarchy, weight.member, weight.parent)
   claim if result is some(link) {
     hierarchy.find(weight.member) == link.0 and hierarchy.find(weight.parent) == link.1
@@ -100,7 +101,7 @@ fn find_link(hierarchy: Hierarchy, direct: [List<Size>], weight: Weight) -> (Siz
   parent = try hierarchy.find(weight.parent)
 
   // This is a binary search, since a member may have a great many parents and a weight for each.
-  parents = direct[member]
+  parents = counted[member]
   if parents.get(parents.partition_point(other => other < parent)) != parent { return none }
   (member, parent)
 }

@@ -2,7 +2,7 @@
 
 part of flow
 
-import ../ancestry { link_counts }
+import ../links { link_counts }
 
 proof fn nothing_is_split_at_first(own: [i128?], got: [List<Transfer>], settled: [Bool]) {
   require own.size == got.size == settled.size

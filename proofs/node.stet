@@ -2,9 +2,8 @@
 
 part of node
 
-import ../ancestry {
-  are_most_specific, belonging_is_transitive, is_in_lineage, most_specific_implies_the_rest,
-}
+import ./belonging { belonging_is_transitive, most_specific_implies_the_rest }
+import ../claims/lineage { are_most_specific, is_in_lineage }
 
 // The parts say just what a member's lineage is, at `level` and above it.
 pub proof fn parts_give_the_lineage(hierarchy: Hierarchy, member: Size, level: Int, other: Size) {

@@ -1,15 +1,16 @@
 // Shows that a split comes out the same for two hierarchies that have the same members, links,
 // records and weights, in any order.
 
-import ../ancestry { belongs_to, link_counts }
+import ../claims/lineage { belongs_to }
 import ../flow {
   Flow, Transfer, all_shares_come_from_below, are_apart, member_level, net_from_below,
 }
 import ../hierarchy { Hierarchy }
+import ../links { link_counts }
 import ../shares { a_division_is_unique }
 import ./twins { are_alike, twin, twins_have_the_same_ancestors }
 import ../weights {
-  Link, Weight, are_links_of, are_valid, are_weighed, a_link_has_one_weight, is_weight_of,
+  Link, Weight, a_link_has_one_weight, are_links_of, are_valid, are_weighed, is_weight_of,
 }
 
 pub proof fn twins_have_the_same_links(

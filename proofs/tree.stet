@@ -2,7 +2,8 @@
 
 part of tree
 
-import ../ancestry { belonging_is_transitive, is_in_lineage }
+import ./belonging { belonging_is_transitive }
+import ../claims/lineage { is_in_lineage }
 import ../node { first_child, parts_give_the_lineage, reaches, should_meet }
 
 pub proof fn above_goes_by_parents(tree: Tree, last: Size, level: Int) {

@@ -1,7 +1,7 @@
 // Compares two hierarchies that have the same members and links, in any order. A member's *twin* is
 // the one that has its key in the other hierarchy.
 
-import ../ancestry { belongs_to, is_in_lineage }
+import ../claims/lineage { belongs_to, is_in_lineage }
 import ../hierarchy { Hierarchy }
 import ../node { has_part, is_part, next_reached, reaches }
 
