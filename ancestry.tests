@@ -13,9 +13,8 @@ fn istanbul() -> Ancestry {
 }
 
 fn ancestors_of(member: Size) -> List<Ancestor> {
-  ancestry = istanbul()
-  var scratch = Scratch(ancestry.hierarchy)
-  ancestry.ancestors(member, edit scratch)
+  var merger = Merger()
+  istanbul().ancestors(member, edit merger)
 }
 
 test "a member has each ancestor once, whatever order the members came in" {
@@ -26,6 +25,21 @@ test "a member has each ancestor once, whatever order the members came in" {
 
 test "an ancestor is implied from the highest level that has something under it" {
   expect ancestors_of(0).map(ancestor => ancestor.implied_from) == [2, 2, 1, 1]
+}
+
+test "the example in Ancestor's comment is right" {
+  ancestry = Ancestry(Hierarchy(places, [
+    member("Germany", "Country"),
+    member("Switzerland", "Country"),
+    member("Baden", "Province", ["Germany"]),
+    member("Büsingen", "City", ["Baden", "Switzerland"]),
+  ]))
+
+  var merger = Merger()
+  ancestors = ancestry.ancestors(3, edit merger)
+  expect ancestors.map(ancestor => ancestor.implied_from) == [1, 2, 2]
+  expect ancestry.most_specific(proof_only(3), ancestors, 0) == [0, 1]
+  expect ancestry.most_specific(proof_only(3), ancestors, 1) == [1, 2]
 }
 
 test "the most specific members leave out their own ancestors" {

@@ -2,7 +2,7 @@
 
 part proofs/draft
 
-import ./ancestry { Ancestry, Scratch }
+import ./ancestry { Ancestry, Merger }
 import ./claims/lineage { are_most_specific }
 import ./hierarchy { Hierarchy, in_order, is_ascending }
 import ./node {
@@ -16,6 +16,7 @@ pub type Draft {
   pub readonly nodes: List<Node>,
   // Finds a combined node by its parts.
   combined: Map<List<Size>, Size>,
+  merger: Merger,
 }
   claim are_sound(@ancestry.hierarchy, @nodes)
   claim are_distinct(@ancestry.hierarchy, @nodes)
@@ -67,15 +68,14 @@ pub fn Draft.new(take ancestry: Ancestry) -> Draft {
     source: member,
   })
 
-  Draft { ancestry, nodes, combined: Map() }
+  Draft { ancestry, nodes, combined: Map(), merger: Merger() }
 }
 
 // Gives an original member its one parent, and adds any nodes that are missing above it.
-pub fn Draft.link(edit self, member: Size, edit scratch: Scratch) {
-  proved require member < @ancestry.hierarchy.members.size == scratch.implied_from.size
+pub fn Draft.link(edit self, member: Size) {
+  proved require member < @ancestry.hierarchy.members.size
   proved require @nodes[member].parent is none and @is_complete()
   claim identical(@ancestry, old @ancestry) and @nodes.size >= old @nodes.size
-  claim scratch.implied_from.size == old scratch.implied_from.size
   claim is_linked(@nodes[member]) and @is_complete()
   spec entry = old @ancestry.hierarchy.members[member]
   claim if @ancestry.hierarchy.is_plainly_linked(entry) {
@@ -85,7 +85,7 @@ pub fn Draft.link(edit self, member: Size, edit scratch: Scratch) {
   claim every id in 0..old @nodes.size { id == member or @nodes[id] == (old @nodes)[id] }
   claim every id in old @nodes.size..@nodes.size { @nodes[id].kind is not :filler }
 
-  route = @find_route(member, edit scratch)
+  route = @find_route(member)
   var parent = route.nearest
   first_missing = if parent is some(nearest) { @nodes[nearest].level + 1 } else { 0 }
   for level in first_missing..@nodes[member].level {
@@ -134,11 +134,12 @@ spec fn Draft.lacks_nodes(self, member: Size, first: Int) -> Bool {
   }
 }
 
-// Goes up from a member until it finds a node that the member's path can share.
-fn Draft.find_route(self, member: Size, edit scratch: Scratch) -> Route {
-  proved require member < @ancestry.hierarchy.members.size == scratch.implied_from.size
-  claim scratch.implied_from.size == old scratch.implied_from.size
-  spec hierarchy = @ancestry.hierarchy
+// Goes up from a member until it finds a node that the member's path can share. It only edits the
+// draft to use its merger.
+fn Draft.find_route(edit self, member: Size) -> Route {
+  proved require member < @ancestry.hierarchy.members.size
+  claim identical(self, Draft { ..old self, merger: @merger })
+  spec hierarchy = old @ancestry.hierarchy
   claim if result.nearest is some(id) {
     id < @nodes.size
       and not @nodes[id].is_placeholder()
@@ -165,7 +166,7 @@ fn Draft.find_route(self, member: Size, edit scratch: Scratch) -> Route {
     return Route { nearest: node }
   }
 
-  ancestors = @ancestry.ancestors(member, edit scratch)
+  ancestors = @ancestry.ancestors(member, edit @merger)
   var missing = Map<Size, List<Size>>()
   for level in reverse 0..entry.level {
     invariant @lacks_nodes(member, level)
@@ -297,7 +298,7 @@ pub fn Draft.finish(take self) -> (Ancestry, List<Node>, Map<Size, List<Size>>) 
   claim identical(result.0, old @ancestry) and result.1 == old @nodes
   claim are_listed(result.0.hierarchy, result.1, result.2)
 
-  Draft { ancestry, nodes, combined } = take self
+  Draft { ancestry, nodes, combined, .. } = take self
   var combinations = Map<Size, List<Size>>()
   pairs = combined.into_list()
   spec all = pairs

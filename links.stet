@@ -47,7 +47,7 @@ fn mark_ancestors(ancestry: Ancestry, members: [Size], mark: Size, edit marks: [
 
   proved require marks.size == hierarchy.members.size
   proved require every member in members {
-    member < marks.size and are_ancestors(hierarchy, member, ancestry.kept[member])
+    member < marks.size and are_ancestors(hierarchy, member, ancestry.ancestor_lists[member])
   }
 
   claim every above, after in marks {
@@ -72,11 +72,11 @@ fn mark_ancestors(ancestry: Ancestry, members: [Size], mark: Size, edit marks: [
     }
 
     spec before = marks
-    proof ancestors_are_listed(hierarchy, member, ancestry.kept[member])
-    for done, ancestor in ancestry.kept[member] {
+    proof ancestors_are_listed(hierarchy, member, ancestry.ancestor_lists[member])
+    for done, ancestor in ancestry.ancestor_lists[member] {
       invariant every above, after in marks {
         after
-          == if any i in 0..done { ancestry.kept[member][i].member == above } {
+          == if any i in 0..done { ancestry.ancestor_lists[member][i].member == above } {
             mark
           } else {
             before[above]

@@ -9,7 +9,6 @@ must terminate
 
 part claims/vocabulary, proofs/ragged
 
-import ./ancestry { Ancestry }
 import ./claims/lineage { belongs_to }
 import ./flow { Flow }
 import ./hierarchy { Hierarchy, is_ascending, is_well_formed }
@@ -92,7 +91,7 @@ pub fn even_out(levels: [Text], members: [Member], records: [Text]) -> Dimension
     recorded.push(checked.find(key) else fail :unknown_member(record, key))
   }
 
-  Dimension { tree: Tree(Ancestry(checked), recorded) }
+  Dimension { tree: Tree(checked, recorded) }
 }
 
 // Returns the levels' names, from the top down.

@@ -2,7 +2,7 @@
 
 part proofs/tree
 
-import ./ancestry { Ancestry, Scratch }
+import ./ancestry { Ancestry }
 import ./claims/lineage { belongs_to }
 import ./draft { Draft }
 import ./hierarchy { Hierarchy, is_ascending }
@@ -59,26 +59,24 @@ spec fn are_at_level(hierarchy: Hierarchy, node: Node, members: [Size]) -> Bool 
 }
 
 // `records` has the member that each record is against.
-pub fn Tree.new(take ancestry: Ancestry, records: [Size]) -> Tree {
-  proved require every member in records { member < ancestry.hierarchy.members.size }
-  claim identical(result.ancestry, old ancestry)
+pub fn Tree.new(take given: Hierarchy, records: [Size]) -> Tree {
+  proved require every member in records { member < given.members.size }
+  claim identical(result.ancestry.hierarchy, old given)
   claim result.leaves.size == records.size
   claim every record, leaf in result.leaves { result.nodes[leaf].source == records[record] }
-  spec hierarchy = old ancestry.hierarchy
+  spec hierarchy = old given
   claim if hierarchy.is_regular(records) {
     are_unchanged(hierarchy, result.nodes, hierarchy.members.size)
   }
 
-  member_count = ancestry.hierarchy.members.size
-  var scratch = Scratch(ancestry.hierarchy)
-  var draft = Draft(ancestry)
+  member_count = given.members.size
+  var draft = Draft(Ancestry(given))
   for member in 0..member_count {
-    invariant scratch.implied_from.size == member_count
     invariant every id in 0..member { is_linked(draft.nodes[id]) }
     invariant every id in member..member_count { draft.nodes[id].parent is none }
     invariant if hierarchy.is_regular(records) { are_unchanged(hierarchy, draft.nodes, member) }
 
-    draft.link(member, edit scratch)
+    draft.link(member)
   }
 
   ends = find_ends(draft.nodes, records)
@@ -110,10 +108,10 @@ pub fn Tree.new(take ancestry: Ancestry, records: [Size]) -> Tree {
     leaf_of.push(if ends[member] { draft.extend_down(member) } else { member })
   }
 
-  (kept, nodes, combinations) = draft.finish()
-  narrowed = narrow(kept.hierarchy, nodes, combinations)
+  (ancestry, nodes, combinations) = draft.finish()
+  narrowed = narrow(ancestry.hierarchy, nodes, combinations)
   leaves = records.map(member => leaf_of[member])
-  Tree { ancestry: kept, nodes, leaves, combinations, narrowed }
+  Tree { ancestry, nodes, leaves, combinations, narrowed }
 }
 
 // For each combined node that has parts at higher levels, returns those at its own.

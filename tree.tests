@@ -4,7 +4,7 @@ import ./hierarchy { Hierarchy, Member }
 fn tree_of(members: [Member], records: [Size] = []) -> Tree {
   require every record in records { record < members.size }
 
-  Tree(Ancestry(Hierarchy(places, members)), records)
+  Tree(Hierarchy(places, members), records)
 }
 
 // Spells out the way from the top to a node. A new node is shown by its kind and its number.

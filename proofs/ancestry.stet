@@ -8,8 +8,8 @@ proof fn implying_goes_by_parents(hierarchy: Hierarchy, member: Size, level: Int
   require member < hierarchy.members.size
 
   spec entry = hierarchy.members[member]
-  claim is_implied(hierarchy, member, level, other) == any parent in entry.parents {
-    (parent == other and entry.level <= level) or is_implied(hierarchy, parent, level, other)
+  claim lineage_implies(hierarchy, member, level, other) == any parent in entry.parents {
+    (parent == other and entry.level <= level) or lineage_implies(hierarchy, parent, level, other)
   }
 }
 
@@ -24,7 +24,7 @@ pub proof fn ancestors_are_listed(hierarchy: Hierarchy, member: Size, ancestors:
   prove every ancestor in ancestors {
     ancestor.member != member and belongs_to(hierarchy, member, ancestor.member)
   } by {
-    prove implies(ancestors, ancestor.implied_from, ancestor.member)
+    prove list_implies(ancestors, ancestor.implied_from, ancestor.member)
     prove every lower: Size {
       if belongs_to(hierarchy, member, lower) and belongs_to(hierarchy, lower, ancestor.member) {
         belongs_to(hierarchy, member, ancestor.member)
@@ -36,7 +36,7 @@ pub proof fn ancestors_are_listed(hierarchy: Hierarchy, member: Size, ancestors:
 
   prove every other: Size {
     if other != member and belongs_to(hierarchy, member, other) {
-      implies(ancestors, hierarchy.members[member].level, other)
+      list_implies(ancestors, hierarchy.members[member].level, other)
     }
   }
 }
