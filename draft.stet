@@ -6,29 +6,30 @@ import ./ancestry { Ancestry, Merger }
 import ./claims/lineage { are_most_specific }
 import ./hierarchy { Hierarchy, in_order, is_ascending }
 import ./node {
-  Node, agree, are_continued, are_distinct, are_listed, are_sound, is_linked, leads_down,
+  Node, agree, are_continued, are_distinct, are_sound, is_linked, leads_down,
   parents_make_the_nearest_node, parts_decide_what_suits, reaches, suits,
 }
+import ./parts { Parts, have_parts }
 
 // A tree in which some of the original members may not have been given their parent yet.
 pub type Draft {
   pub readonly ancestry: Ancestry,
   pub readonly nodes: List<Node>,
-  // Finds a combined node by its parts.
-  combined: Map<List<Size>, Size>,
+  // An index of the combined nodes, so that paths with the same parts share one.
+  node_by_parts: Map<List<Size>, Size>,
   merger: Merger,
 }
   claim are_sound(@ancestry.hierarchy, @nodes)
   claim are_distinct(@ancestry.hierarchy, @nodes)
   claim every id, node in @nodes { id < @ancestry.hierarchy.members.size or is_linked(node) }
-  claim every parts, id in @combined {
+  claim every parts, id in @node_by_parts {
     id < @nodes.size
       and @nodes[id].kind is :combined
       and are_most_specific(@ancestry.hierarchy, @nodes[id].source, @nodes[id].level, parts)
   }
   claim every id, node in @nodes {
     if node.kind is :combined {
-      any _, other in @combined { other == id }
+      any _, other in @node_by_parts { other == id }
     }
   }
 
@@ -68,7 +69,7 @@ pub fn Draft.new(take ancestry: Ancestry) -> Draft {
     source: member,
   })
 
-  Draft { ancestry, nodes, combined: Map(), merger: Merger() }
+  Draft { ancestry, nodes, node_by_parts: Map(), merger: Merger() }
 }
 
 // Gives an original member its one parent, and adds any nodes that are missing above it.
@@ -215,7 +216,7 @@ fn Draft.node_made_of(self, parts: [Size]) -> Size? {
   }
 
   proof parts_find_their_node(self, parts)
-  if parts is [only] { only } else { @combined.get(parts) }
+  if parts is [only] { only } else { @node_by_parts.get(parts) }
 }
 
 // Adds the node that stands for a member's ancestors at `level`, and returns it.
@@ -234,14 +235,14 @@ fn Draft.add_above(edit self, member: Size, level: Size, parent: Size?, parts: [
   if parts.is_empty() {
     @nodes.push(Node { kind: :gap, level, parent, source: member })
   } else {
-    prove not @combined.has(parts) by {
-      if @combined.get(parts) is some(id) {
+    prove not @node_by_parts.has(parts) by {
+      if @node_by_parts.get(parts) is some(id) {
         parts_decide_what_suits(@ancestry.hierarchy, @nodes[id], member, level, parts)
       }
     }
 
     @nodes.push(Node { kind: :combined, level, parent, source: member })
-    @combined[parts] = added
+    @node_by_parts[parts] = added
   }
 
   added
@@ -293,32 +294,25 @@ pub spec fn Draft.is_leaf_of(self, member: Int, leaf: Size) -> Bool {
     and @nodes[leaf].kind is :original | :filler
 }
 
-// Takes the draft apart, and returns each combined node's parts too.
-pub fn Draft.finish(take self) -> (Ancestry, List<Node>, Map<Size, List<Size>>) {
+// Takes the draft apart. The index is no longer needed, so its keys become each node's parts.
+pub fn Draft.finish(take self) -> (Ancestry, List<Node>, Map<Size, Parts>) {
   claim identical(result.0, old @ancestry) and result.1 == old @nodes
-  claim are_listed(result.0.hierarchy, result.1, result.2)
+  claim have_parts(result.0.hierarchy, result.1, result.2)
 
-  Draft { ancestry, nodes, combined, .. } = take self
-  var combinations = Map<Size, List<Size>>()
-  pairs = combined.into_list()
+  Draft { ancestry, nodes, node_by_parts, .. } = take self
+  pairs = node_by_parts.into_list()
   spec all = pairs
-  for at, (parts, id) in take pairs {
-    invariant every done, listed in combinations {
-      done < nodes.size
-        and are_most_specific(ancestry.hierarchy, nodes[done].source, nodes[done].level, listed)
+  var parts_by_node = Map<Size, Parts>()
+  parts_by_node.reserve(pairs.size)
+  for at, (members, id) in take pairs {
+    invariant every done, parts in parts_by_node {
+      done < nodes.size and parts.are_of(ancestry.hierarchy, nodes[done])
     }
 
-    invariant every i in 0..at { combinations.has(all[i].1) }
+    invariant every i in 0..at { parts_by_node.has(all[i].1) }
 
-    combinations[id] = parts
+    parts_by_node[id] = Parts(ancestry.hierarchy, nodes[id], members)
   }
 
-  prove every id, node in nodes {
-    if node.kind is :combined {
-      combinations.get(id) is some(parts)
-        and are_most_specific(ancestry.hierarchy, node.source, node.level, parts)
-    }
-  }
-
-  (ancestry, nodes, combinations)
+  (ancestry, nodes, parts_by_node)
 }

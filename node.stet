@@ -195,16 +195,3 @@ pub spec fn are_parts_of(hierarchy: Hierarchy, node: Node, parts: [Size]) -> Boo
     parts.has(part) == is_part(hierarchy, node.source, node.level, part)
   }
 }
-
-// Each combined node's parts are in `combinations`.
-pub spec fn are_listed(
-  hierarchy: Hierarchy,
-  nodes: [Node],
-  combinations: Map<Size, List<Size>>,
-) -> Bool {
-  every id, node in nodes {
-    if node.kind is :combined {
-      combinations.get(id) is some(parts) and are_parts_of(hierarchy, node, parts)
-    }
-  }
-}

@@ -7,9 +7,10 @@ import ./claims/lineage { belongs_to }
 import ./draft { Draft }
 import ./hierarchy { Hierarchy, is_ascending }
 import ./node {
-  Node, agree, are_continued, are_distinct, are_filled_once, are_listed, are_parts_of, are_sound,
-  are_unchanged, ends_early, is_linked, is_part, leads_down, next_reached,
+  Node, agree, are_continued, are_distinct, are_filled_once, are_sound, are_unchanged, ends_early,
+  is_linked, is_part, leads_down, next_reached,
 }
+import ./parts { Parts, are_at_level, have_parts }
 
 pub type Tree {
   pub readonly ancestry: Ancestry,
@@ -17,10 +18,8 @@ pub type Tree {
   pub readonly nodes: List<Node>,
   // Each record's node at the lowest level.
   pub readonly leaves: List<Size>,
-  // Each combined node's parts, which are too slow to work out whenever they're asked for.
-  combinations: Map<Size, List<Size>>,
-  // Where some of those parts are at higher levels, the ones that are at the node's own.
-  narrowed: Map<Size, List<Size>>,
+  // Only a combined node has an entry.
+  parts_by_node: Map<Size, Parts>,
 }
   claim are_sound(@ancestry.hierarchy, @nodes)
   claim are_distinct(@ancestry.hierarchy, @nodes)
@@ -42,21 +41,7 @@ pub type Tree {
       and @nodes[leaf].level + 1 == @ancestry.hierarchy.levels.size
       and @nodes[leaf].kind is :original | :filler
   }
-  claim are_listed(@ancestry.hierarchy, @nodes, @combinations)
-  claim every id, node in @nodes {
-    if node.kind is :combined {
-      are_at_level(@ancestry.hierarchy, node, @narrowed.get(id) else @combinations[id])
-    }
-  }
-
-// The list has just the original members that this node stands for at its own level, in order.
-spec fn are_at_level(hierarchy: Hierarchy, node: Node, members: [Size]) -> Bool {
-  node.source < hierarchy.members.size and is_ascending(members) and every other: Size {
-    members.has(other)
-      == (belongs_to(hierarchy, node.source, other)
-        and hierarchy.members[other].level == node.level)
-  }
-}
+  claim have_parts(@ancestry.hierarchy, @nodes, @parts_by_node)
 
 // `records` has the member that each record is against.
 pub fn Tree.new(take given: Hierarchy, records: [Size]) -> Tree {
@@ -108,52 +93,8 @@ pub fn Tree.new(take given: Hierarchy, records: [Size]) -> Tree {
     leaf_of.push(if ends[member] { draft.extend_down(member) } else { member })
   }
 
-  (ancestry, nodes, combinations) = draft.finish()
-  narrowed = narrow(ancestry.hierarchy, nodes, combinations)
-  leaves = records.map(member => leaf_of[member])
-  Tree { ancestry, nodes, leaves, combinations, narrowed }
-}
-
-// For each combined node that has parts at higher levels, returns those at its own.
-fn narrow(
-  hierarchy: Hierarchy,
-  nodes: [Node],
-  combinations: Map<Size, List<Size>>,
-) -> Map<Size, List<Size>> {
-  proved require are_sound(hierarchy, nodes)
-
-  // This is `are_listed` without its call of `get`, which would stop callers from proving their
-  // guards.
-  proved require every id, node in nodes {
-    if node.kind is :combined {
-      any other, parts in combinations { other == id and are_parts_of(hierarchy, node, parts) }
-    }
-  }
-
-  claim every id, node in nodes {
-    if node.kind is :combined {
-      are_at_level(hierarchy, node, result.get(id) else combinations[id])
-    }
-  }
-
-  var narrowed = Map<Size, List<Size>>()
-  for id, node in nodes {
-    invariant every done, _ in narrowed { done < id }
-    invariant every done in 0..id {
-      if nodes[done].kind is :combined {
-        are_at_level(hierarchy, nodes[done], narrowed.get(done) else combinations[done])
-      }
-    }
-
-    if node.kind is not :combined { continue }
-    parts = combinations[id]
-    proof parts_include_the_level(hierarchy, node, parts)
-    if parts.any(part => hierarchy.members[part].level < node.level) {
-      narrowed[id] = parts.filter(part => hierarchy.members[part].level == node.level)
-    }
-  }
-
-  narrowed
+  (ancestry, nodes, parts_by_node) = draft.finish()
+  Tree { ancestry, nodes, leaves: records.map(member => leaf_of[member]), parts_by_node }
 }
 
 // The node at `level` on the way from the top to `last`.
@@ -231,7 +172,7 @@ pub fn Tree.parts(self, id: Size) -> List<Size> {
     below = if @nodes[below].level + 1 == @nodes[source].level { source } else { below + 1 }
   }
 
-  if @nodes[below].kind is :combined { @combinations[below] } else { [source] }
+  if @nodes[below].kind is :combined { @parts_by_node[below].all } else { [source] }
 }
 
 // Returns the original members that a node stands for at its own level.
@@ -242,17 +183,9 @@ pub fn Tree.stands_for(self, id: Size) -> List<Size> {
 
   match @nodes[id].kind {
     :original => [id]
-    :combined => @combines(id)
+    :combined => @parts_by_node[id].at_own_level()
     :gap | :filler => []
   }
-}
-
-// Returns the parts of a combined node that are at its own level.
-fn Tree.combines(self, id: Size) -> [Size] {
-  proved require id < @nodes.size and @nodes[id].kind is :combined
-  claim are_at_level(@ancestry.hierarchy, @nodes[id], result)
-
-  if @narrowed.get(id) is some(parts) { parts } else { @combinations[id] }
 }
 
 // Returns the original members at higher levels that a node is under.
@@ -275,7 +208,7 @@ pub fn Tree.ancestors(self, id: Size) -> List<Size> {
 
     match @nodes[above].kind {
       :original => found.push(above)
-      :combined => found.extend(@combines(above))
+      :combined => found.extend(@parts_by_node[above].at_own_level())
       :gap | :filler => {}
     }
   }

@@ -7,11 +7,11 @@ proof fn parts_find_their_node(draft: Draft, parts: [Size]) {
   claim every id, node in draft.nodes {
     if are_most_specific(draft.ancestry.hierarchy, node.source, node.level, parts) {
       (node.kind is not :original or parts == [id])
-        and (node.kind is not :combined or draft.combined.has(parts))
+        and (node.kind is not :combined or draft.node_by_parts.has(parts))
     }
   } by {
     if are_most_specific(draft.ancestry.hierarchy, node.source, node.level, parts) {
-      prove every key, other in draft.combined {
+      prove every key, other in draft.node_by_parts {
         if other == id { key == parts }
       } by {
         same_members_sorted(key, parts, (a, b) => a < b)
