@@ -26,6 +26,22 @@ pub fn round_rows(edit rows: [Row], total: i128, unit: Int) {
   claim rows.sum(row => row.amount) == rounded(total, unit)
   claim every at, row in rows { magnitude(row.amount * unit - (old rows)[at].amount) < unit }
 
+  exact: ProofOnly<List<Row>> = proof_only(rows)
+  losses = round_each(edit rows, unit)
+  shortfall = find_shortfall(exact, losses, total, unit)
+  if shortfall == 0 { return }
+
+  order = rank_rows(exact, rows, losses, shortfall.sign(), unit)
+  make_up_shortfall(exact, edit rows, order, shortfall, unit)
+}
+
+// Changes each amount to the nearest number of units, and returns what each row lost by that.
+fn round_each(edit rows: [Row], unit: Int) -> List<Loss> {
+  proved require unit >= 1
+  claim never panics
+  claim are_nearest(old rows, unit, rows) and are_losses(old rows, unit, result)
+  claim rows.sum(row => row.amount) == (old rows).sum(row => rounded(row.amount, unit))
+
   spec exact = rows
   losses = rows.map(row => loss(row.amount, unit))
   for at, edit row in rows {
@@ -38,22 +54,60 @@ pub fn round_rows(edit rows: [Row], total: i128, unit: Int) {
     row.amount = nearest(row.amount, unit)
   }
 
-  proof losses_make_the_shortfall(exact, unit)
-  prove losses.sum() == exact.sum(row => lost(row.amount, unit))
-  proof enough_rows_lost(exact, unit, if shortfall_of(exact, unit) > 0 { 1 } else { -1 })
-  prove (losses.sum() - lost(total, unit)) / unit == shortfall_of(exact, unit)
-  shortfall = find_shortfall(losses, loss(total, unit), unit)
-  prove shortfall == shortfall_of(exact, unit)
-  prove rows.sum(row => row.amount) == exact.sum(row => rounded(row.amount, unit))
-  if shortfall == 0 { return }
+  losses
+}
+
+// Returns how many more units the rows lost than their total did.
+fn find_shortfall(exact: ProofOnly<List<Row>>, losses: [Loss], total: i128, unit: Int) -> Int {
+  proved require unit >= 1 and total == exact.sum(row => row.amount)
+  proved require are_losses(exact, unit, losses)
+  claim never panics
+  claim result == shortfall_of(exact, unit)
+
+  proof losses_give_the_shortfall(exact, unit, losses)
+  Int((losses.sum(amount => i128(amount)) - loss(total, unit)) / unit)
+}
+
+// Returns the rows' positions, starting with those that were closest to rounding in the direction
+// of `step`.
+fn rank_rows(
+  exact: ProofOnly<List<Row>>,
+  rows: [Row],
+  losses: [Loss],
+  step: Int,
+  unit: Int,
+) -> List<Int> {
+  proved require unit >= 1 and (step == 1 or step == -1) and are_listed_once(exact)
+  proved require are_nearest(exact, unit, rows) and are_losses(exact, unit, losses)
+  claim never panics
+  claim is_ranked(exact, unit, step, result)
 
   // A row's distance is how far it is from the half at which it would have rounded that way.
-  step = if shortfall > 0 { 1 } else { -1 }
   distances = losses.map(amount => unit / 2 - step * amount)
   order = closest_first(rows, distances)
   proof the_closest_move_first(exact, rows, distances, unit, step, order)
+  order
+}
+
+// Moves the first few rows in `order` by one unit each, so that the rows add up.
+fn make_up_shortfall(
+  exact: ProofOnly<List<Row>>,
+  edit rows: [Row],
+  order: [Int],
+  shortfall: Int,
+  unit: Int,
+) {
+  proved require unit > 1 and shortfall == shortfall_of(exact, unit) and shortfall != 0
+  proved require are_nearest(exact, unit, rows)
+    and is_ranked(exact, unit, step_of(shortfall), order)
+  claim never panics
+  claim are_shown_in(unit, exact, rows)
+  claim rows.sum(row => row.amount) == (old rows).sum(row => row.amount) + shortfall
+  claim every at, row in rows { magnitude(row.amount * unit - exact[at].amount) < unit }
+
   proof the_first_few_move(exact, unit, order)
   spec nearest_sum = rows.sum(row => row.amount)
+  step = shortfall.sign()
   for rank in 0..shortfall.abs() {
     invariant rows.size == exact.size and rows.sum(row => row.amount) == nearest_sum + step * rank
     invariant every i, at in order {
@@ -64,15 +118,6 @@ pub fn round_rows(edit rows: [Row], total: i128, unit: Int) {
     prove magnitude(rows[order[rank]].amount) <= 1 << 126
     rows[order[rank]].amount += step
   }
-}
-
-// Returns how many more units the rows lost than their total did.
-fn find_shortfall(losses: [Loss], total_loss: Loss, unit: Int) -> Int {
-  proved require unit >= 1 and magnitude((losses.sum() - total_loss) / unit) <= losses.size
-  claim never panics
-  claim result == (losses.sum() - total_loss) / unit
-
-  Int((losses.sum(amount => i128(amount)) - total_loss) / unit)
 }
 
 // Returns the rows' positions, from the least distance up. A tie goes by key before position, since
@@ -126,11 +171,31 @@ spec fn lost(amount: Int, unit: Int) -> Int {
   amount - rounded(amount, unit) * unit
 }
 
+// The rows are the same and in the same order, and each has its nearest number.
+spec fn are_nearest(exact: [Row], unit: Int, rows: [Row]) -> Bool {
+  require unit >= 1
+
+  rows.size == exact.size and every at, row in exact {
+    are_same_row(rows[at], row) and rows[at].amount == rounded(row.amount, unit)
+  }
+}
+
+spec fn are_losses(exact: [Row], unit: Int, losses: [Loss]) -> Bool {
+  require unit >= 1
+
+  losses.size == exact.size and every at, row in exact { losses[at] == lost(row.amount, unit) }
+}
+
 // How far the rows' nearest numbers are from adding up to the nearest number for their total.
 pub spec fn shortfall_of(exact: [Row], unit: Int) -> Int {
   require unit >= 1
 
   rounded(exact.sum(row => row.amount), unit) - exact.sum(row => rounded(row.amount, unit))
+}
+
+// The direction in which rows have to move.
+spec fn step_of(shortfall: Int) -> Int {
+  if shortfall > 0 { 1 } else { -1 }
 }
 
 // Row `a` was closer than `b` to rounding in the direction of `step`, or as close and sorts first.
@@ -146,12 +211,24 @@ spec fn moves_before(a: Row, b: Row, unit: Int, step: Int) -> Bool {
   lead > 0 or (lead == 0 and (a.key < b.key or (a.key == b.key and Int(a.kind) < Int(b.kind))))
 }
 
+// `order` has each row's position once, with those that move first at the front.
+spec fn is_ranked(exact: [Row], unit: Int, step: Int, order: [Int]) -> Bool {
+  require unit >= 1
+
+  is_permutation(order, range_list(0, exact.size))
+    and order.size == exact.size
+    and (every at in order { 0 <= at < exact.size })
+    and every j in 0..order.size {
+      every i in 0..j { moves_before(exact[order[i]], exact[order[j]], unit, step) }
+    }
+}
+
 // A row shows its nearest number, unless it's one of the first few, which make up the shortfall.
 pub spec fn shown_amount(exact: [Row], unit: Int, row: Row) -> Int {
   require unit >= 1
 
   shortfall = shortfall_of(exact, unit)
-  step = if shortfall > 0 { 1 } else { -1 }
+  step = step_of(shortfall)
   ahead = exact.count(other => moves_before(other, row, unit, step))
   rounded(row.amount, unit) + if ahead < magnitude(shortfall) { step } else { 0 }
 }
@@ -165,6 +242,7 @@ pub spec fn are_shown_in(unit: Int, exact: [Row], shown: [Row]) -> Bool {
   }
 }
 
+// They differ in nothing but their amounts.
 pub spec fn are_same_row(a: Row, b: Row) -> Bool {
   a.kind == b.kind and a.key == b.key and a.label == b.label
 }

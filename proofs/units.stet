@@ -10,16 +10,16 @@ proof fn losses_make_the_shortfall(exact: [Row], unit: Int) {
   sum_scaled(exact, unit, row => rounded(row.amount, unit), row => rounded(row.amount, unit) * unit)
 }
 
-// `order` has each row's position once, with those that move first at the front.
-spec fn is_ranked(exact: [Row], unit: Int, step: Int, order: [Int]) -> Bool {
-  require unit >= 1
+proof fn losses_give_the_shortfall(exact: [Row], unit: Int, losses: [Loss]) {
+  require unit >= 1, are_losses(exact, unit, losses)
 
-  is_permutation(order, range_list(0, exact.size))
-    and order.size == exact.size
-    and (every at in order { 0 <= at < exact.size })
-    and every j in 0..order.size {
-      every i in 0..j { moves_before(exact[order[i]], exact[order[j]], unit, step) }
-    }
+  spec shortfall = shortfall_of(exact, unit)
+  claim (losses.sum() - lost(exact.sum(row => row.amount), unit)) / unit == shortfall
+  claim magnitude(shortfall) <= losses.size
+
+  losses_make_the_shortfall(exact, unit)
+  prove losses.sum() == exact.sum(row => lost(row.amount, unit))
+  enough_rows_lost(exact, unit, step_of(shortfall))
 }
 
 // Sorting by distance, key and position puts the rows in the order that they move in.
@@ -63,7 +63,7 @@ proof fn count_the_front(flags: [Bool], count: Int) {
 
 // No row loses more than half a unit, so it takes that many rows to lose a shortfall.
 proof fn enough_rows_lost(exact: [Row], unit: Int, step: Int) {
-  require unit >= 1, step == if shortfall_of(exact, unit) > 0 { 1 } else { -1 }
+  require unit >= 1, step == step_of(shortfall_of(exact, unit))
   claim exact.count(row => step * lost(row.amount, unit) > 0)
     >= magnitude(shortfall_of(exact, unit))
 
@@ -85,7 +85,7 @@ proof fn the_first_few_move(exact: [Row], unit: Int, order: [Int]) {
   require unit >= 1
 
   spec shortfall = shortfall_of(exact, unit)
-  spec step = if shortfall > 0 { 1 } else { -1 }
+  spec step = step_of(shortfall)
 
   require is_ranked(exact, unit, step, order)
 
