@@ -94,9 +94,8 @@ pub fn Hierarchy.new(levels: [Text], members: [Member]) -> Hierarchy fails Probl
 // Returns the position of the member that has this key.
 pub fn Hierarchy.find(self, key: Str) -> Size? { @positions.get(key) }
 
-// The same, for a `proved require`. If one of those calls ordinary code, even by way of a spec
-// function, callers may be unable to prove their guards from our claims. Only slow/release.py shows
-// it.
+// `find` as a spec function, for any claim that a `proved require` uses. slow/release.py says why
+// there have to be both.
 pub spec fn Hierarchy.position(self, key: Str) -> Size? { @positions.get(key) }
 
 data Repeated { name: Text }

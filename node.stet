@@ -15,6 +15,7 @@ pub type Kind = original | combined | gap | filler
 // The node stands for the part of the member `source`'s lineage that's at `level` or above it.
 pub data Node { kind: Kind, level: Size, parent: Size?, source: Size }
 
+// A `proved require` uses this, so it has to stay a spec function. slow/release.py says why.
 pub spec fn Node.is_placeholder(self) -> Bool { @kind is :gap | :filler }
 
 // Two members have the same lineage at `level` and above it.

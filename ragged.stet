@@ -231,7 +231,9 @@ pub fn Dimension.parent(self, id: Id) -> Id? {
 pub fn Dimension.is_placeholder(self, id: Id) -> Bool {
   require id.index < @member_count()
   claim never panics
+  claim result == @tree.nodes[id.index].is_placeholder()
 
+  // Code can't call Node.is_placeholder, which is a spec function. slow/release.py says why.
   @tree.nodes[id.index].kind is :gap | :filler
 }
 

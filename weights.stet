@@ -1,4 +1,7 @@
 // Checks the caller's weights, and gives one to every link that counts.
+//
+// Only code that runs calls `Hierarchy.find` here. Claims and proofs call `Hierarchy.position`, or
+// callers couldn't be released. slow/release.py says why.
 
 part proofs/weights
 
@@ -94,7 +97,7 @@ fn find_link(hierarchy: Hierarchy, counted: [List<Size>], weight: Weight) -> (Si
   proved require counted.size == hierarchy.members.size and are_links_that_count(hierarchy, counted)
   claim (result is not none) == is_link(hierarchy, weight.member, weight.parent)
   claim if result is some(link) {
-    hierarchy.find(weight.member) == link.0 and hierarchy.find(weight.parent) == link.1
+    hierarchy.position(weight.member) == link.0 and hierarchy.position(weight.parent) == link.1
   }
 
   member = try hierarchy.find(weight.member)
@@ -145,11 +148,11 @@ fn links_of(
   prove every weight in weights {
     if weight.member == key {
       any link in links {
-        hierarchy.find(weight.parent) == link.parent and link.weight == weight.weight
+        hierarchy.position(weight.parent) == link.parent and link.weight == weight.weight
       }
     }
   } by {
-    prove hierarchy.find(weight.parent) is some(parent) and by_key.has(parent)
+    prove hierarchy.position(weight.parent) is some(parent) and by_key.has(parent)
   }
 
   prove every parent, entry in hierarchy.members {

@@ -81,6 +81,7 @@ proof fn sum_by_members(
 }
 
 // The prover can find this for itself, but only by a search that's too long for a caller's release.
+// So keep it, and each step that cites it. slow/release.py says more.
 proof fn sums_add(members: [Int], a: fn(Int) -> Int, b: fn(Int) -> Int, both: fn(Int) -> Int) {
   require every member in members { both(member) == a(member) + b(member) }
   claim members.sum(both) == members.sum(a) + members.sum(b)

@@ -1,9 +1,25 @@
 #!/usr/bin/env python3
 """Releases programs that use the package, as a colleague or a build server would.
 
-A caller's release proves some of the package's claims again, without this project's proofs/found/,
-so the package's own proof can pass where theirs fails. Run this after changing a claim or a proof.
-It takes too long for the gate. Name some callers to try only those.
+Run this after changing a claim or a proof. It takes about seven minutes, which is too long for the
+gate. Name some callers to try only those: `slow/release.py every-call` is the best quick check.
+
+A caller's release proves some of the package's claims again, and can fail where this project's own
+proof passes. So the package keeps to two constraints, and only this script can tell if it breaks one.
+
+1. A `proved require` doesn't call the package's ordinary functions, even by way of a spec function.
+   Otherwise the caller's prover only accepts the claims that rest on it "for calls that return", and
+   a guard can't use those. A caller that says `must only panic explicitly` is then refused, though it
+   has checked all that README.md asks. The release's "Assumed" lines name the function at fault.
+
+   That's why `Hierarchy.position` is a spec function that repeats `Hierarchy.find`, and why
+   `Node.is_placeholder` is one that `Dimension.is_placeholder` repeats. Merging either pair gets
+   every-call refused. Some of std can do the same: a Map's `get` once did, on a Map of lists, though
+   it's harmless where it's used now. All this was found by experiment, and may be a gap in Stet.
+
+2. No proof needs a very long search. A caller doesn't use this project's proofs/found/, and its search
+   gives up sooner. That's why proofs/flow.stet has `sums_add`. Give such a step a comment, so that
+   `stet prove --prune` keeps it.
 """
 
 import os
