@@ -42,18 +42,8 @@ fn round_each(edit rows: [Row], unit: Int) -> List<Loss> {
   claim are_nearest(old rows, unit, rows) and are_losses(old rows, unit, result)
   claim rows.sum(row => row.amount) == (old rows).sum(row => rounded(row.amount, unit))
 
-  spec exact = rows
   losses = rows.map(row => loss(row.amount, unit))
-  for at, edit row in rows {
-    invariant rows.size == exact.size
-    invariant every i, given in exact {
-      are_same_row(rows[i], given)
-        and rows[i].amount == if i < at { rounded(given.amount, unit) } else { given.amount }
-    }
-
-    row.amount = nearest(row.amount, unit)
-  }
-
+  for edit row in rows { row.amount = nearest(row.amount, unit) }
   losses
 }
 
@@ -84,9 +74,7 @@ fn rank_rows(
 
   // A row's distance is how far it is from the half at which it would have rounded that way.
   distances = losses.map(amount => unit / 2 - step * amount)
-  order = closest_first(rows, distances)
-  proof the_closest_move_first(exact, rows, distances, unit, step, order)
-  order
+  closest_first(rows, distances)
 }
 
 // Moves the first few rows in `order` by one unit each, so that the rows add up.

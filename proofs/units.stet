@@ -18,36 +18,7 @@ proof fn losses_give_the_shortfall(exact: [Row], unit: Int, losses: [Loss]) {
   claim magnitude(shortfall) <= losses.size
 
   losses_make_the_shortfall(exact, unit)
-  prove losses.sum() == exact.sum(row => lost(row.amount, unit))
   enough_rows_lost(exact, unit, step_of(shortfall))
-}
-
-// Sorting by distance, key and position puts the rows in the order that they move in.
-proof fn the_closest_move_first(
-  exact: [Row],
-  rows: [Row],
-  distances: [Int],
-  unit: Int,
-  step: Int,
-  order: [Int],
-) {
-  require unit >= 1, step == 1 or step == -1, are_listed_once(exact)
-  require rows.size == distances.size == order.size == exact.size
-  require is_permutation(order, range_list(0, exact.size)),
-    every at in order { 0 <= at < exact.size }
-  require every at, row in exact {
-    rows[at].key == row.key and distances[at] == unit / 2 - step * lost(row.amount, unit)
-  }
-
-  require every j, b in order {
-    every a in order[..j] {
-      distances[a] < distances[b]
-        or (distances[a] == distances[b]
-          and (rows[a].key < rows[b].key or (rows[a].key == rows[b].key and a < b)))
-    }
-  }
-
-  claim is_ranked(exact, unit, step, order)
 }
 
 proof fn count_the_front(flags: [Bool], count: Int) {
