@@ -26,7 +26,7 @@ pub fn round_rows(edit rows: [Row], total: i128, unit: Int) {
   claim rows.sum(row => row.amount) == rounded(total, unit)
   claim every at, row in rows { magnitude(row.amount * unit - (old rows)[at].amount) < unit }
 
-  exact: ProofOnly<List<Row>> = proof_only(rows)
+  exact: ProofOnly<List<Row>> = proof_only(rows)  // This is for the claims, and copies nothing.
   losses = round_each(edit rows, unit)
   shortfall = find_shortfall(exact, losses, total, unit)
   if shortfall == 0 { return }
