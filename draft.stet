@@ -105,6 +105,13 @@ pub fn Draft.link(edit self, member: Size) {
   @nodes[member].parent = parent
 }
 
+// Frees the merger's table, which only linking needs, before the later steps take more memory.
+pub fn Draft.end_linking(edit self) {
+  claim identical(self, Draft { ..old self, merger: @merger })
+
+  @merger = Merger()
+}
+
 // No new node is still waiting for its child.
 pub spec fn Draft.is_complete(self) -> Bool {
   are_continued(@ancestry.hierarchy, @nodes, @nodes.size)

@@ -64,6 +64,7 @@ pub fn Tree.new(take given: Hierarchy, records: [Size]) -> Tree {
     draft.link(member)
   }
 
+  draft.end_linking()
   ends = find_ends(draft.nodes, records)
   var leaf_of = List<Size>()
   for member in 0..member_count {
